@@ -1,0 +1,20 @@
+expect sites.size == cell_count
+expect (width(0), width(39), width(40), width(rows - 1)) == (18, 18, 16, 2)
+expect skin.has(edge) and skin.has(flank) and not skin.has(core)
+
+test "each cell is found at its own site" {
+  for cell, site in sites { expect nearest_cell(site) == cell }
+}
+
+test "every two neighbors have one link, and no other cells do" {
+  var neighbors = List<(Int, Int)>()
+  for second, b in sites {
+    for first, a in sites[..second] {
+      if (a.column - b.column).abs() + (a.row - b.row).abs() == 1 {
+        neighbors.push((first, second))
+      }
+    }
+  }
+
+  expect links.map(link => (Int(link.first), Int(link.second))).sorted() == neighbors.sorted()
+}

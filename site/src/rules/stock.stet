@@ -1,0 +1,64 @@
+// A quantity that's spread over the chisel in whole units, with an account of all that has come and
+// gone. Heat is one stock, and carbon is another.
+import ./medium { Medium }
+import ./shape { Cell, Link, cell_count }
+
+pub const rate_scale = 10_000
+
+// No medium is hotter than 1,100 degrees, and heat is counted in thousandths of a degree.
+pub type Amount = Int where 0 <= it <= 1_100_000
+
+// At most half of a difference moves at once, so a flow can level two cells but not reverse them.
+pub type Rate = Int where 0 <= it <= rate_scale / 2
+
+// `gained` and `lost` have an entry for each medium.
+pub type Stock {
+  pub readonly amounts: List<Amount>,
+  pub readonly opening: Int,
+  pub readonly gained: List<Int>,
+  pub readonly lost: List<Int>,
+}
+  claim @amounts.size == cell_count
+  claim @gained.size == Medium.all.size and @lost.size == Medium.all.size
+  // Every unit was there at the start, or is on the books.
+  claim @amounts.sum(amount => Int(amount)) == @opening + @gained.sum() - @lost.sum()
+
+pub fn Stock.new(in_each_cell: Amount) -> Stock {
+  claim every amount in result.amounts { amount == in_each_cell }
+
+  Stock {
+    amounts: List.filled(cell_count, in_each_cell),
+    opening: cell_count * in_each_cell,
+    gained: List.filled(Medium.all.size, 0),
+    lost: List.filled(Medium.all.size, 0),
+  }
+}
+
+pub fn Stock.total(self) -> Int { @amounts.sum(amount => Int(amount)) }
+
+// Moves part of the difference between two neighbors from the fuller to the emptier.
+pub fn Stock.share(edit self, link: Link, rate: Rate) {
+  spec a = old @amounts[link.first]
+  spec b = old @amounts[link.second]
+  claim @amounts[link.first] + @amounts[link.second] == a + b
+  claim if a >= b { a >= @amounts[link.first] >= @amounts[link.second] >= b }
+  claim if a <= b { a <= @amounts[link.first] <= @amounts[link.second] <= b }
+  claim @opening == old @opening and @gained == old @gained and @lost == old @lost
+
+  flow = (@amounts[link.first] - @amounts[link.second]) * rate / rate_scale
+  @amounts[link.first] -= flow
+  @amounts[link.second] += flow
+}
+
+// Brings a cell part of the way to a medium's level, and books the change to that medium.
+pub fn Stock.exchange(edit self, cell: Cell, medium: Medium, level: Amount, rate: Rate) {
+  spec before = old @amounts[cell]
+  claim min(before, level) <= @amounts[cell] <= max(before, level)
+  claim @gained[Int(medium)] == old @gained[Int(medium)] + max(@amounts[cell] - before, 0)
+  claim @lost[Int(medium)] == old @lost[Int(medium)] + max(before - @amounts[cell], 0)
+  claim @opening == old @opening
+
+  flow = (level - @amounts[cell]) * rate / rate_scale
+  @amounts[cell] += flow
+  if flow > 0 { @gained[Int(medium)] += flow } else { @lost[Int(medium)] -= flow }
+}
