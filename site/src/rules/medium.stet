@@ -6,7 +6,7 @@ pub table Medium | label: Str | degrees: Int | heat_rate: Int | carbon: Int | ca
   air            | "Air"      | 20           | 10             | 0           | 10
   charcoal       | "Charcoal" | 930          | 260            | 11_000      | 900
   forge          | "Forge"    | 1050         | 170            | 0           | 30
-  oil            | "Oil"      | 40           | 300            | 0           | 0
+  oil            | "Oil"      | 40           | 190            | 0           | 0
   water          | "Water"    | 20           | 2200           | 0           | 0
   flame          | "Flame"    | 620          | 130            | 0           | 0
   wheel          | "Wheel"    | 20           | 10             | 0           | 0

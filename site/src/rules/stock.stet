@@ -5,8 +5,11 @@ import ./shape { Cell, Link, cell_count }
 
 pub const rate_scale = 10_000
 
-// No medium is hotter than 1,100 degrees, and heat is counted in thousandths of a degree.
-pub type Amount = Int where 0 <= it <= 1_100_000
+// This many units of heat warm one cell by a degree.
+pub const per_degree = 1000
+
+// No medium is hotter than 1,100 degrees.
+pub type Amount = Int where 0 <= it <= 1100 * per_degree
 
 // At most half of a difference moves at once, so a flow can level two cells but not reverse them.
 pub type Rate = Int where 0 <= it <= rate_scale / 2
