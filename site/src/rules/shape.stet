@@ -43,6 +43,10 @@ pub fn nearest_cell(site: Site) -> Cell {
   row_starts[row] + (site.column - margin(row)).clamp(0, width(row) - 1)
 }
 
+pub fn cells_in(row: Int) -> List<Cell> {
+  List.filled_by(width(row), k => Cell(row_starts[row] + k))
+}
+
 fn Site.shifted(self, across: Int, down: Int) -> Site {
   Site { column: @column + across, row: @row + down }
 }

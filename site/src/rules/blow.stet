@@ -1,0 +1,54 @@
+// The test blow, which marks where the chisel would fail and leaves the steel as it was.
+import ./shape { Cell, cell_count }
+import ./steel { Steel }
+import ./strength { hardness, toughness }
+
+// What the chisel is driven into, and the hardness and toughness that its edge needs for that.
+pub table Job | label: Str | hardness: Int | toughness: Int | temper: Str {
+  granite     | "Granite"  | 745           | 27             | "straw"
+  iron        | "Iron"     | 695           | 45             | "purple"
+  oak         | "Oak"      | 635           | 56             | "blue"
+}
+
+pub type Mark = sound | chip | dent
+
+// The hammer jars this many rows of the head, which need this much toughness.
+const head_rows = 3
+const head_shock = 20
+
+// The mark on each cell.
+pub fn strike(chisel: Steel, job: Job) -> List<Mark> {
+  claim result.size == cell_count
+  claim every cell in 0..cell_count {
+    if result[cell] == :chip { chisel.grains[cell] is :hard(_) }
+  }
+
+  yields = List.filled_by(shape.rows, row => row_yields(chisel, row, job))
+  List.filled_by(cell_count, cell => {
+    row = shape.sites[cell].row
+    if toughness(chisel.grains[cell]) < shock(row, job) {
+      Mark.chip
+    } else if yields[row] {
+      Mark.dent
+    } else {
+      Mark.sound
+    }
+  })
+}
+
+pub fn hardness_at(chisel: Steel, cell: Cell) -> Int {
+  hardness(chisel.grains[cell], chisel.carbon.amounts[cell])
+}
+
+// Every row carries the whole force of the blow, and its cells share that. So a hard skin holds up
+// a soft core, and the narrow rows near the edge give way first.
+fn row_yields(chisel: Steel, row: Int, job: Job) -> Bool {
+  shape.cells_in(row).sum(cell => hardness_at(chisel, cell))
+    < job.hardness * shape.width(shape.rows - 1)
+}
+
+// The shock is sharpest at the edge, and fades along the blade.
+fn shock(row: Int, job: Job) -> Int {
+  if row < head_rows { return head_shock }
+  job.toughness * 10 / (10 + max(shape.rows - 1 - row, 0))
+}

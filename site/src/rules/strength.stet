@@ -1,0 +1,39 @@
+// How hard and how tough a grain is. Hardness resists dents and is on the Vickers scale. Toughness
+// resists chips, and runs from 0 to 100.
+import ./grain { Grain, Hardened, sets_at }
+
+// Steel that hasn't hardened is never harder than this.
+pub const softest_hard = 260
+
+// Tempering at this temperature undoes all of the hardening.
+const fully_tempered = 700
+
+pub fn hardness(grain: Grain, carbon: Int) -> Int {
+  claim if result > softest_hard { grain is :hard(_) }
+
+  match grain {
+    :hot => 30
+    :soft(_) | :cooling(_) => min(120 + carbon / 80, softest_hard)
+    :hard(steel) => tempered_hardness(steel)
+  }
+}
+
+fn tempered_hardness(steel: Hardened) -> Int {
+  gain = (70 + steel.carbon / 15).clamp(0, 590)
+  softest_hard + gain * max(fully_tempered - steel.temper, 0) / (fully_tempered - sets_at)
+}
+
+// Hard steel is tougher for being tempered, for having less carbon, and for a gentler quench.
+pub fn toughness(grain: Grain) -> Int {
+  :hard(steel) = grain else return 100
+  min(37 + (steel.temper - sets_at) / 3 - steel.carbon / 400 + steel.slow_ticks / 12, 100)
+}
+
+// Rewarming trades hardness for toughness, and cooling again never trades it back.
+pub proof fn tempering_goes_one_way(steel: Hardened, degrees: Int, carbon: Int) {
+  require degrees < grain.critical
+
+  spec before = Grain.hard(steel)
+  claim hardness(before.after(degrees, carbon), carbon) <= hardness(before, carbon)
+  claim toughness(before.after(degrees, carbon)) >= toughness(before)
+}
