@@ -1,0 +1,58 @@
+// One chisel in the smithy. Wherever the tongs hold it decides what each of its cells touches.
+import shading { Vec2, vec2 }
+import ../rules/blow { Job, Mark }
+import ../rules/grain { ticks_per_second }
+import ../rules/medium { Medium }
+import ../rules/shape { Cell }
+import ../rules/steel { Steel }
+import ./station { Station }
+import ./tongs { Tongs }
+
+pub const steps_per_second = 60
+pub const step_seconds: F32 = 1.0 / F32(steps_per_second)
+
+// The hammer lands this long after the chisel is stood on the anvil.
+pub const steps_to_strike = 66
+
+// `marks` are those of the test blow, and last until the chisel leaves the anvil.
+pub type Smithy {
+  pub readonly chisel: Steel,
+  pub tongs: Tongs,
+  pub readonly job: Job = :granite,
+  pub readonly marks: List<Mark>? = none,
+  pub readonly steps_on_anvil: Int = 0,
+}
+
+pub fn Smithy.new() -> Smithy { Smithy { chisel: Steel(), tongs: Tongs() } }
+
+// Starts again with a new bar, which waits above the charcoal.
+pub fn Smithy.take_new_bar(edit self) { self = Smithy { ..Smithy(), job: @job } }
+
+pub fn Smithy.carry_to(edit self, stop: Station) { @tongs.reach_for(vec2(stop.x, stop.lowest)) }
+
+pub fn Smithy.lift(edit self) { @tongs.reach_for(vec2(@tongs.goal.x, tongs.carry_y)) }
+
+// If the chisel is on the anvil, it's struck again.
+pub fn Smithy.choose(edit self, job: Job) { (@job, @marks, @steps_on_anvil) = (job, none, 0) }
+
+pub fn Smithy.place_of(self, cell: Cell) -> Vec2 { station.place_of(shape.sites[cell], @tongs.at) }
+
+pub fn Smithy.medium_at(self, cell: Cell) -> Medium { @tongs.station().medium_at(@place_of(cell)) }
+
+pub fn Smithy.step(edit self) {
+  @tongs.step(step_seconds)
+  here = @tongs.station()
+  around = List.filled_by(shape.cell_count, cell => here.medium_at(@place_of(cell)))
+  for _ in 0..ticks_per_second / steps_per_second { @chisel.tick(around) }
+  @work_hammer()
+}
+
+fn Smithy.work_hammer(edit self) {
+  if @tongs.station() != :anvil or @tongs.at.y < Station.anvil.lowest - 0.3 {
+    (@marks, @steps_on_anvil) = (none, 0)
+    return
+  }
+
+  @steps_on_anvil += 1
+  if @steps_on_anvil == steps_to_strike { @marks = blow.strike(@chisel, @job) }
+}

@@ -1,0 +1,55 @@
+fn Smithy.run_for(edit self, seconds: Int) {
+  for _ in 0..seconds * steps_per_second { @step() }
+}
+
+test "four stations bury the whole chisel, each in its own medium" {
+  stop = each(Station.charcoal, Station.forge, Station.oil, Station.water)
+  var shop = Smithy()
+  shop.carry_to(stop)
+  shop.run_for(2)
+  expect shape.skin.all(cell => shop.medium_at(cell).name == stop.name)
+  shop.lift()
+  shop.run_for(1)
+  expect shape.skin.all(cell => shop.medium_at(cell) == :air)
+}
+
+test "the flame plays on the shank, and leaves the edge alone" {
+  var shop = Smithy()
+  shop.carry_to(:flame)
+  shop.run_for(2)
+  expect (shop.medium_at(shape.flank), shop.medium_at(shape.edge)) == (:flame, :air)
+}
+
+test "dipping only the blade hardens only the blade" {
+  var shop = Smithy()
+  shop.carry_to(:charcoal)
+  shop.run_for(14)
+  shop.tongs.reach_for(vec2(Station.water.x, 40))
+  shop.run_for(4)
+  expect shop.chisel.grains[shape.edge] is :hard(_)
+  expect shop.chisel.degrees(shape.flank) > 500
+}
+
+test "one pass over the wheel polishes every cell" {
+  var shop = Smithy()
+  for stop in [Station.forge, Station.water, Station.wheel] {
+    shop.carry_to(stop)
+    shop.run_for(6)
+  }
+
+  for cell in 0..shape.cell_count { expect shop.chisel.color(cell) == :bright }
+}
+
+test "the anvil marks the chisel for the chosen job, until it's lifted" {
+  var shop = Smithy()
+  shop.carry_to(:anvil)
+  shop.run_for(3)
+  expect shop.marks == blow.strike(shop.chisel, :granite)
+  shop.choose(:oak)
+  expect shop.marks is none
+  shop.run_for(2)
+  expect shop.marks == blow.strike(shop.chisel, :oak)
+  shop.lift()
+  shop.run_for(1)
+  expect shop.marks is none
+}
