@@ -4,7 +4,7 @@ import ../rules/blow { Job, Mark }
 import ../rules/grain { ticks_per_second }
 import ../rules/medium { Medium }
 import ../rules/shape { Cell }
-import ../rules/steel { Steel }
+import ../rules/steel { Steel, Surroundings }
 import ./station { Station }
 import ./tongs { Tongs }
 
@@ -42,7 +42,7 @@ pub fn Smithy.medium_at(self, cell: Cell) -> Medium { @tongs.station().medium_at
 pub fn Smithy.step(edit self) {
   @tongs.step(step_seconds)
   here = @tongs.station()
-  around = List.filled_by(shape.cell_count, cell => here.medium_at(@place_of(cell)))
+  around: Surroundings = List.filled_by(shape.cell_count, cell => here.medium_at(@place_of(cell)))
   for _ in 0..ticks_per_second / steps_per_second { @chisel.tick(around) }
   @work_hammer()
 }

@@ -1,0 +1,88 @@
+// Draws the smithy from back to front, and then makes its bright parts glow.
+import browser
+import gpu
+import graphics { Frame, RenderPass, Texture }
+import shading { Camera2d, Quad, Rgb, Vec2, black, direction, smoothstep, tanh, transparent, vec2 }
+import ../rules/shape
+import ../shop/smithy { Smithy }
+import ../shop/station { cell_size, chisel_size }
+import ./cells
+import ./hoist { Hoist }
+import ./lighting { Lighting }
+import ./materials { incandescence }
+import ./room
+import ./surface
+
+const halo_samples = 32
+const halo_radius: F32 = 5
+
+// Turning by this much each time spreads samples evenly around a point.
+const golden_angle: F32 = 2.39996
+
+// Shows the whole bench, at the foot of a picture whose width is `aspect` times its height.
+pub fn wide_camera(aspect: F32) -> Camera2d {
+  width = max(station.room.x, station.room.y * aspect)
+  size = vec2(width, width / aspect)
+  Camera2d { top_left: (station.room - size) * vec2(0.5, 1), size }
+}
+
+pub fn draw(canvas: HTMLCanvasElement, camera: Camera2d, shop: Smithy, time: F32) {
+  var frame = Frame.new(canvas)
+  lights = Lighting {
+    time,
+    glow_at: shop.place_of(shape.core),
+    glow: incandescence(F32(shop.chisel.degrees(shape.flank))),
+    pixel_size: camera.size.y / F32(frame.height),
+  }
+
+  picture = frame.render_to_texture(frame.width, frame.height, transparent, (edit pass) => {
+    pass.camera = camera
+    pass.fill(pixel => room.color_at(pixel.position_2d(), lights))
+    draw_chisel(edit pass, shop, lights)
+    draw_hoist(edit pass, shop, lights)
+  })
+
+  halo = frame.render_to_texture(192, 128, transparent, (edit pass) => {
+    pass.fill(pixel => halo_at(picture, pixel.uv, camera.size))
+  })
+
+  frame.render_to_screen(black, (edit pass) => pass.fill(pixel => {
+    (pixel.sample(picture, pixel.uv) + pixel.sample(halo, pixel.uv) * 0.25).rgb().map(tanh)
+  }))
+}
+
+fn halo_at(picture: Texture, uv: Vec2, view_size: Vec2) -> Rgb {
+  var sum = black
+  for k in 0..halo_samples {
+    offset = direction(F32(k) * golden_angle) * (F32(k) / halo_samples * halo_radius)
+    color = picture.sample(uv + offset / view_size).rgb()
+    sum += color * smoothstep(0.8, 1.8, max(color.r, color.b))
+  }
+
+  sum / halo_samples
+}
+
+fn draw_chisel(edit pass: RenderPass, shop: Smithy, lights: Lighting) {
+  grid = cells.upload(shop)
+  pass.draw_quads(
+    gpu.Buffer.of([shop.tongs.at]),
+    :premultiplied,
+    head => Quad.rectangle(head + vec2(0, chisel_size.y / 2), chisel_size + 2, 0),
+    (pixel, head) => {
+      at = (pixel.position_2d() - head) / cell_size
+      var paint = lights.brush_at(pixel.position_2d())
+      paint.flat(cells.outline(at) * cell_size - lights.pixel_size * 1.5, black, opacity: 0.85)
+      paint.flat(cells.outline(at) * cell_size, surface.color_at(at, cells.sample_at(grid, at)))
+      paint.color
+    },
+  )
+}
+
+fn draw_hoist(edit pass: RenderPass, shop: Smithy, lights: Lighting) {
+  pass.draw_quads(
+    gpu.Buffer.of([Hoist { head: shop.tongs.at, trolley_x: shop.tongs.trolley_x }]),
+    :premultiplied,
+    rig => rig.quad(),
+    (pixel, rig) => rig.color_at(pixel.position_2d(), lights),
+  )
+}
