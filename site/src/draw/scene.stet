@@ -6,6 +6,7 @@ import shading { Camera2d, Quad, Rgb, Vec2, black, direction, smoothstep, tanh, 
 import ../rules/shape
 import ../shop/smithy { Smithy }
 import ../shop/station { cell_size, chisel_size }
+import ./bench
 import ./cells
 import ./hoist { Hoist }
 import ./lighting { Lighting }
@@ -38,6 +39,7 @@ pub fn draw(canvas: HTMLCanvasElement, camera: Camera2d, shop: Smithy, time: F32
   picture = frame.render_to_texture(frame.width, frame.height, transparent, (edit pass) => {
     pass.camera = camera
     pass.fill(pixel => room.color_at(pixel.position_2d(), lights))
+    bench.draw(edit pass, lights)
     draw_chisel(edit pass, shop, lights)
     draw_hoist(edit pass, shop, lights)
   })

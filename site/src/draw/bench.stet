@@ -1,0 +1,50 @@
+// Draws the stations, each on a quad of its own.
+import gpu
+import graphics { RenderPass }
+import shading { Quad, Vec2, vec2 }
+import ../shop/station { Station, bench_y }
+import ./brush { Brush }
+import ./fires
+import ./lighting { Lighting }
+
+const station_width: F32 = 42
+
+// This is above the top of any picture, since the chimney goes through the roof.
+const chimney_top: F32 = -300
+
+pub fn draw(edit pass: RenderPass, lights: Lighting) {
+  time = lights.time
+  draw_station(edit pass, :charcoal, 46, lights, (edit paint, at) => {
+    fires.paint_charcoal_box(edit paint, at, time)
+  })
+
+  draw_station(edit pass, :forge, chimney_top, lights, (edit paint, at) => {
+    fires.paint_forge(edit paint, at, time)
+  })
+
+  draw_station(edit pass, :flame, 54, lights, (edit paint, at) => {
+    fires.paint_burner(edit paint, at, time)
+  })
+}
+
+// `painter` gets each place from `top` down to the bench, with x measured from the station's
+// middle.
+fn draw_station(
+  edit pass: RenderPass,
+  stop: Station,
+  top: F32,
+  lights: Lighting,
+  painter: pure fn(edit Brush, Vec2),
+) {
+  quad = Quad.rectangle(vec2(stop.x, (top + bench_y) / 2), vec2(station_width, bench_y - top), 0)
+  pass.draw_quads(
+    gpu.Buffer.of([quad]),
+    :premultiplied,
+    item => item,
+    (pixel, item) => {
+      var paint = lights.brush_at(pixel.position_2d())
+      painter(edit paint, pixel.position_2d() - vec2(item.center.x, 0))
+      paint.color
+    },
+  )
+}
