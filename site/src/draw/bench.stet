@@ -2,17 +2,41 @@
 import gpu
 import graphics { RenderPass }
 import shading { Quad, Vec2, vec2 }
+import ../shop/smithy { Smithy }
 import ../shop/station { Station, bench_y }
+import ./anvil
 import ./brush { Brush }
 import ./fires
 import ./lighting { Lighting }
+import ./troughs
+import ./wheel
 
 const station_width: F32 = 42
 
 // This is above the top of any picture, since the chimney goes through the roof.
 const chimney_top: F32 = -300
 
-pub fn draw(edit pass: RenderPass, lights: Lighting) {
+pub fn draw(edit pass: RenderPass, shop: Smithy, lights: Lighting) {
+  draw_fires(edit pass, lights)
+  for (stop, liquid) in [(Station.oil, troughs.oil), (Station.water, troughs.water)] {
+    boil = if shop.tongs.station() == stop { shop.boil() } else { 0 }
+    draw_station(edit pass, stop, 56, lights, (edit paint, at) => {
+      troughs.paint_trough(edit paint, at, liquid, boil, lights.time)
+    })
+  }
+
+  draw_station(edit pass, :wheel, 58, lights, (edit paint, at) => {
+    wheel.paint_wheel(edit paint, at, lights.time)
+  })
+
+  (block, angle) = (anvil.block_color(shop.job), anvil.hammer_angle(shop.steps_on_anvil))
+  draw_station(edit pass, :anvil, 14, lights, (edit paint, at) => {
+    anvil.paint_hammer(edit paint, at, angle)
+    anvil.paint_anvil(edit paint, at, block)
+  })
+}
+
+fn draw_fires(edit pass: RenderPass, lights: Lighting) {
   time = lights.time
   draw_station(edit pass, :charcoal, 46, lights, (edit paint, at) => {
     fires.paint_charcoal_box(edit paint, at, time)

@@ -1,5 +1,6 @@
 // The trolley, its chain, and the scissor tongs that grip the chisel's head.
-import shading { Quad, Rgba, Vec2, modulo, vec2 }
+import shading { Quad, Rgba, Vec2, modulo, smoothstep, vec2 }
+import ../shop/tongs { Tongs }
 import ./brush { Brush, box, circle, mirrored, stroke }
 import ./lighting { Lighting }
 import ./materials { brass, iron }
@@ -8,6 +9,12 @@ import ./room { rail_y }
 const tongs_height: F32 = 12
 
 pub data Hoist { head: Vec2, trolley_x: F32 }
+
+// At the anvil, the tongs rise and then roll aside to make way for the hammer.
+pub fn Hoist.of(tongs: Tongs) -> Hoist {
+  away = vec2(smoothstep(0.3, 1, tongs.retreat) * 14, smoothstep(0, 0.7, tongs.retreat) * 18)
+  Hoist { head: tongs.at - away, trolley_x: tongs.trolley_x - away.x }
+}
 
 pub fn Hoist.quad(self) -> Quad {
   Quad.rectangle(vec2(@head.x, @head.y / 2 + 3), vec2(24, @head.y + 2), 0)

@@ -39,7 +39,7 @@ pub fn draw(canvas: HTMLCanvasElement, camera: Camera2d, shop: Smithy, time: F32
   picture = frame.render_to_texture(frame.width, frame.height, transparent, (edit pass) => {
     pass.camera = camera
     pass.fill(pixel => room.color_at(pixel.position_2d(), lights))
-    bench.draw(edit pass, lights)
+    bench.draw(edit pass, shop, lights)
     draw_chisel(edit pass, shop, lights)
     draw_hoist(edit pass, shop, lights)
   })
@@ -82,7 +82,7 @@ fn draw_chisel(edit pass: RenderPass, shop: Smithy, lights: Lighting) {
 
 fn draw_hoist(edit pass: RenderPass, shop: Smithy, lights: Lighting) {
   pass.draw_quads(
-    gpu.Buffer.of([Hoist { head: shop.tongs.at, trolley_x: shop.tongs.trolley_x }]),
+    gpu.Buffer.of([Hoist.of(shop.tongs)]),
     :premultiplied,
     rig => rig.quad(),
     (pixel, rig) => rig.color_at(pixel.position_2d(), lights),

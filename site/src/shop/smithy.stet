@@ -1,5 +1,5 @@
 // One chisel in the smithy. Wherever the tongs hold it decides what each of its cells touches.
-import shading { Vec2, vec2 }
+import shading { Vec2, saturate, vec2 }
 import ../rules/blow { Job, Mark }
 import ../rules/grain { ticks_per_second }
 import ../rules/medium { Medium }
@@ -39,6 +39,12 @@ pub fn Smithy.place_of(self, cell: Cell) -> Vec2 { station.place_of(shape.sites[
 
 pub fn Smithy.medium_at(self, cell: Cell) -> Medium { @tongs.station().medium_at(@place_of(cell)) }
 
+// How hard the oil or water is boiling around the chisel, from 0 to 1.
+pub fn Smithy.boil(self) -> F32 {
+  wet = shape.skin.filter(cell => @medium_at(cell) is :oil | :water)
+  saturate(F32(wet.sum(cell => max(@chisel.degrees(cell) - 60, 0))) / 12_000)
+}
+
 pub fn Smithy.step(edit self) {
   @tongs.step(step_seconds)
   here = @tongs.station()
@@ -48,7 +54,7 @@ pub fn Smithy.step(edit self) {
 }
 
 fn Smithy.work_hammer(edit self) {
-  if @tongs.station() != :anvil or @tongs.at.y < Station.anvil.lowest - 0.3 {
+  if not @tongs.is_on_anvil() {
     (@marks, @steps_on_anvil) = (none, 0)
     return
   }

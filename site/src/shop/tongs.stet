@@ -1,5 +1,5 @@
 // The tongs hang from a trolley on a beam, and carry the chisel edge down.
-import shading { Vec2, clamp, mix, vec2 }
+import shading { Vec2, clamp, mix, saturate, vec2 }
 import ./station { Station }
 
 // With its head above this height, the chisel passes over everything on the bench.
@@ -11,8 +11,14 @@ const highest_y: F32 = 22
 const play: F32 = 3
 const top_speed: F32 = 170
 
-// `at` is the middle of the chisel's head.
-pub type Tongs { pub readonly at: Vec2, pub readonly goal: Vec2, pub readonly trolley_x: F32 }
+// `at` is the middle of the chisel's head. `retreat` goes from 0 to 1 as the tongs leave the chisel
+// standing on the anvil.
+pub type Tongs {
+  pub readonly at: Vec2,
+  pub readonly goal: Vec2,
+  pub readonly trolley_x: F32,
+  pub readonly retreat: F32 = 0,
+}
 
 pub fn Tongs.new() -> Tongs {
   at = vec2(Station.charcoal.x, carry_y)
@@ -22,6 +28,10 @@ pub fn Tongs.new() -> Tongs {
 pub fn Tongs.station(self) -> Station { station.nearest(@at.x) }
 
 pub fn Tongs.has_arrived(self) -> Bool { (@goal - @at).length() < 0.3 }
+
+pub fn Tongs.is_on_anvil(self) -> Bool {
+  @station() == :anvil and @at.y > Station.anvil.lowest - 0.3
+}
 
 // Heads for the closest place that the chisel fits.
 pub fn Tongs.reach_for(edit self, wanted: Vec2) {
@@ -43,4 +53,5 @@ pub fn Tongs.step(edit self, seconds: F32) {
   y = if is_lined_up { @goal.y } else { min(@goal.y, carry_y) }
   @at += (vec2(x, y) - @at).map(gap => clamp(gap * 14, -top_speed, top_speed)) * seconds
   @trolley_x = mix(@trolley_x, @at.x, seconds * 40)
+  @retreat = saturate(@retreat + seconds * (if @is_on_anvil() { 1.6 } else { -10 }))
 }
