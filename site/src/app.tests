@@ -1,5 +1,5 @@
-import test_tabs { css, wait }
-import ./viewer { drag_to, look, open_smithy, room_hue }
+import test_tabs { css, open_tab, wait }
+import ./viewer { cell_hue, drag_to, look, open_smithy, room_hue }
 
 with test_tabs
 
@@ -27,4 +27,30 @@ test "each station is drawn in its place" {
   expect room_hue(tab, 159.0, 66.0) == :orange
   expect room_hue(tab, 188.0, 73.0) == :white
   expect room_hue(tab, 197.0, 78.0) == :gray
+}
+
+test "the chisel glows in the forge, and stays hot through a pause and the loss of the GPU" {
+  set_time_limit(3m)
+  tab = open_smithy()
+  tab.press("2")
+  wait(8s)
+  expect tab.attribute("Forge", "aria-pressed") == "true"
+  tab.click("Lift out")
+  wait(1s)
+  tab.click("Pause")
+  tab.lose_gpu(missing_for: 1s)
+  wait(60s)
+  look(tab)
+  expect room_hue(tab, 48.0, 30.0) is :orange | :red
+  expect cell_hue(tab, 9, 20) is :orange | :red
+}
+
+test "a browser with no WebGPU is told so" {
+  expect open_tab("/").is_visible("This page needs WebGPU to light the forge.")
+}
+
+test "the keys are listed" {
+  tab = open_tab("/")
+  tab.press("?")
+  expect tab.is_visible("Raise it a little")
 }

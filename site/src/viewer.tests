@@ -30,7 +30,7 @@ pub type Hue = dark | gray | white | red | orange | yellow | green | blue | purp
 // What a person would call the color of a pixel.
 pub fn hue_at(tab: BrowserTab, canvas: Str, x: F64, y: F64) -> Hue {
   color = tab.color_at(css(canvas), x, y)
-  (r, g, b) = (Int(color.r), Int(color.g), Int(color.b))
+  (r, g, b) = (color.r, color.g, color.b)
   (high, low) = (max(r, max(g, b)), min(r, min(g, b)))
   if high < 75 { return :dark }
   if (high - low) * 4 < high {
@@ -52,6 +52,19 @@ pub fn hue_at(tab: BrowserTab, canvas: Str, x: F64, y: F64) -> Hue {
 pub fn room_hue(tab: BrowserTab, x: F64, y: F64) -> Hue {
   (left, top) = room_pixel(tab, x, y)
   hue_at(tab, "#room", left, top)
+}
+
+// The hue of the close-up, at the middle of the cell in this column and row.
+pub fn cell_hue(tab: BrowserTab, column: Int, row: Int) -> Hue {
+  (left, top) = cell_pixel(tab, column, row)
+  hue_at(tab, "#close-up", left, top)
+}
+
+// The close-up is 80 cells high, and is centered on the chisel.
+pub fn cell_pixel(tab: BrowserTab, column: Int, row: Int) -> (F64, F64) {
+  bounds = tab.bounding_box(css("#close-up"))
+  scale = bounds.height / 80.0
+  (bounds.width / 2.0 + (F64(column) - 8.5) * scale, (F64(row) + 8.5) * scale)
 }
 
 pub fn drag_to(tab: BrowserTab, x: F64, y: F64) {

@@ -20,13 +20,6 @@ const halo_radius: F32 = 5
 // Turning by this much each time spreads samples evenly around a point.
 const golden_angle: F32 = 2.39996
 
-// Shows the whole bench, at the foot of a picture whose width is `aspect` times its height.
-pub fn wide_camera(aspect: F32) -> Camera2d {
-  width = max(station.room.x, station.room.y * aspect)
-  size = vec2(width, width / aspect)
-  Camera2d { top_left: (station.room - size) * vec2(0.5, 1), size }
-}
-
 pub fn draw(canvas: HTMLCanvasElement, camera: Camera2d, shop: Smithy, time: F32) {
   var frame = Frame.new(canvas)
   lights = Lighting {

@@ -7,7 +7,7 @@ import ./materials { iron, wood }
 // `pace` is how quickly its waves and glints move.
 pub data Liquid { shallow: Rgb, deep: Rgb, pace: F32 }
 
-pub const oil = Liquid { shallow: rgb(0.42, 0.27, 0.012), deep: rgb(0.05, 0.022, 0.002), pace: 0.4 }
+pub const oil = Liquid { shallow: rgb(0.55, 0.24, 0.01), deep: rgb(0.05, 0.014, 0.002), pace: 0.4 }
 pub const water = Liquid { shallow: rgb(0.03, 0.27, 0.42), deep: rgb(0.004, 0.03, 0.1), pace: 1 }
 
 // `boil` runs from 0 to 1, as the chisel gives up heat faster.

@@ -27,6 +27,11 @@ pub fn Tongs.new() -> Tongs {
 
 pub fn Tongs.station(self) -> Station { station.nearest(@at.x) }
 
+// The station that the chisel is being lowered into, if any.
+pub fn Tongs.destination(self) -> Station? {
+  if @goal.y > clear_y { station.nearest(@goal.x) } else { none }
+}
+
 pub fn Tongs.has_arrived(self) -> Bool { (@goal - @at).length() < 0.3 }
 
 pub fn Tongs.is_on_anvil(self) -> Bool {
