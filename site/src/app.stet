@@ -1,7 +1,8 @@
 // The page: it finds the GPU, steps the session 60 times a second, and lays out the panels.
 import gpu
 import ./panels/controls { JobButtons, StationButtons, Toolbar }
-import ./panels/pictures { CloseUp, Room }
+import ./panels/inspector { Inspector, Verdict }
+import ./panels/pictures { Room }
 import ./session
 import ./shop/smithy { step_seconds }
 
@@ -49,10 +50,11 @@ view Page() {
     <div class="stage">
       <Room/>
       <StationButtons/>
+      <Verdict/>
       if @has_gpu == false {
         <p class="alert warning" role="alert">"This page needs WebGPU to light the forge."</p>
       }
     </div>
-    <aside class="inspector"><CloseUp/></aside>
+    <Inspector/>
   </main>
 }

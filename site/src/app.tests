@@ -1,5 +1,5 @@
-import test_tabs { css, open_tab, wait }
-import ./viewer { cell_hue, drag_to, look, open_smithy, room_hue }
+import test_tabs { css, open_tab, role, wait }
+import ./viewer { cell_hue, cell_pixel, drag_to, look, open_smithy, room_hue }
 
 with test_tabs
 
@@ -53,4 +53,49 @@ test "the keys are listed" {
   tab = open_tab("/")
   tab.press("?")
   expect tab.is_visible("Raise it a little")
+}
+
+test "the lenses show heat, carbon and hardness, and an untempered edge is marked as chipped" {
+  set_time_limit(4m)
+  tab = open_smithy()
+  tab.click("Charcoal")
+  wait(17s)
+  tab.click(role(:tab, "Carbon"))
+  wait(1s)
+  look(tab)
+  expect (cell_hue(tab, 0, 20), cell_hue(tab, 4, 20)) == (:blue, :green)
+
+  drag_to(tab, 102.0, 58.0)
+  tab.click(role(:tab, "Heat"))
+  wait(1.25s)
+  look(tab)
+  expect cell_hue(tab, 9, 10) == :yellow
+  expect cell_hue(tab, 9, 60) == :blue
+
+  tab.click("Water")
+  wait(4s)
+  tab.click("Anvil")
+  wait(4s)
+  look(tab)
+  expect (cell_hue(tab, 9, 20), cell_hue(tab, 2, 20), cell_hue(tab, 9, 59))
+    == (:orange, :blue, :red)
+  expect tab.has_text(css(".verdict"), "cells would chip (red).")
+  expect tab.texts(css(".readout dd"))[2] == "850 HV"
+
+  (left, top) = cell_pixel(tab, 9, 20)
+  tab.point_at(css("#close-up"), left, top)
+  expect tab.is_visible("Soft and tough: it had too little carbon.")
+}
+
+test "a new bar is marked as dented" {
+  set_time_limit(3m)
+  tab = open_smithy()
+  tab.click("New bar")
+  tab.click("Oak")
+  tab.click("Anvil")
+  wait(4s)
+  look(tab)
+  expect tab.texts(css(".verdict")) == ["On oak, 60 cells would dent (yellow)."]
+  expect tab.texts(css(".readout dd")) == ["20 °C", "0.18%", "142 HV"]
+  expect (cell_hue(tab, 9, 48), cell_hue(tab, 9, 56)) == (:orange, :yellow)
 }

@@ -1,6 +1,8 @@
 // All that the page remembers, and the things that a person can do to it.
 import shading { Vec2, vec2 }
+import ./draw/lenses { Lens }
 import ./rules/blow { Job }
+import ./rules/shape { Cell }
 import ./shop/smithy { Smithy, step_seconds }
 import ./shop/station { Station }
 
@@ -11,13 +13,30 @@ pub var shop = Smithy()
 pub var is_paused = false
 var steps = 0
 
+// The close-up shows `opened` of the chisel through the lens, and gives the figures for `probe`.
+pub var lens = Lens.surface
+pub var opened: F32 = 1
+pub var probe: Cell = shape.edge
+
 pub live time = F32(@steps % steps_per_lap) * step_seconds
 
 pub fn step() {
+  @opened = min(@opened + step_seconds * 1.2, 1)
   if @is_paused { return }
+  was_marked = @shop.marks is not none
   @shop.step()
   @steps += 1
+
+  // The chisel is shown cut open for as long as it stands on the anvil.
+  if @shop.was_just_struck() { look_through(:cut) }
+  if was_marked and @shop.marks is none { look_through(:surface) }
 }
+
+pub fn look_through(chosen: Lens) {
+  if chosen != @lens { (@lens, @opened) = (chosen, 0) }
+}
+
+pub fn point_at(place: Vec2) { @probe = @shop.cell_at(place) else @probe }
 
 pub fn toggle_pause() { @is_paused = not @is_paused }
 
@@ -45,6 +64,7 @@ pub fn lower_by(distance: F32) {
 pub fn take_new_bar() {
   take_tongs()
   @shop.take_new_bar()
+  look_through(:surface)
 }
 
 pub fn choose(job: Job) {

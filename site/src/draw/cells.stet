@@ -2,12 +2,21 @@
 import gpu
 import graphics { Grid }
 import shading { Vec2, vec2 }
+import ../rules/blow
 import ../rules/shape { Cell, Site, columns, rows }
 import ../rules/stock { per_degree }
 import ../shop/smithy { Smithy }
 
-// What a shader knows of one cell. Its film is in degrees too.
-pub data Sample { degrees: F32 = 0, film: F32 = 0 }
+// What a shader knows of one cell. Its film is in degrees too, and a mark is 1 or 0.
+pub data Sample {
+  degrees: F32 = 0,
+  film: F32 = 0,
+  carbon: F32 = 0,
+  hardness: F32 = 0,
+  chip: F32 = 0,
+  dent: F32 = 0,
+}
+
 pub Sample is vector
 
 // The grid is a rectangle, so the sites beside the blade repeat the nearest cell.
@@ -21,9 +30,14 @@ pub fn upload(shop: Smithy) -> Grid<Sample> {
 }
 
 fn sample_of(shop: Smithy, cell: Cell) -> Sample {
+  mark = if shop.marks is some(marks) { marks[cell] } else { blow.Mark.sound }
   Sample {
     degrees: F32(shop.chisel.heat.amounts[cell]) / per_degree,
     film: F32(shop.chisel.films[cell]) / per_degree,
+    carbon: F32(shop.chisel.carbon.amounts[cell]),
+    hardness: F32(blow.hardness_at(shop.chisel, cell)),
+    chip: if mark == :chip { 1 } else { 0 },
+    dent: if mark == :dent { 1 } else { 0 },
   }
 }
 

@@ -5,9 +5,8 @@ import graphics { Frame, RenderPass, Texture }
 import shading { Camera2d, Quad, Rgb, Vec2, black, direction, smoothstep, tanh, transparent, vec2 }
 import ../rules/shape
 import ../shop/smithy { Smithy }
-import ../shop/station { cell_size, chisel_size }
 import ./bench
-import ./cells
+import ./chisel { Inspection }
 import ./hoist { Hoist }
 import ./lighting { Lighting }
 import ./materials { incandescence }
@@ -20,7 +19,13 @@ const halo_radius: F32 = 5
 // Turning by this much each time spreads samples evenly around a point.
 const golden_angle: F32 = 2.39996
 
-pub fn draw(canvas: HTMLCanvasElement, camera: Camera2d, shop: Smithy, time: F32) {
+pub fn draw(
+  canvas: HTMLCanvasElement,
+  camera: Camera2d,
+  shop: Smithy,
+  time: F32,
+  inspection: Inspection = Inspection {},
+) {
   var frame = Frame.new(canvas)
   lights = Lighting {
     time,
@@ -33,7 +38,7 @@ pub fn draw(canvas: HTMLCanvasElement, camera: Camera2d, shop: Smithy, time: F32
     pass.camera = camera
     pass.fill(pixel => room.color_at(pixel.position_2d(), lights))
     bench.draw(edit pass, shop, lights)
-    draw_chisel(edit pass, shop, lights)
+    chisel.draw(edit pass, shop, inspection, lights)
     draw_hoist(edit pass, shop, lights)
   })
 
@@ -55,22 +60,6 @@ fn halo_at(picture: Texture, uv: Vec2, view_size: Vec2) -> Rgb {
   }
 
   sum / halo_samples
-}
-
-fn draw_chisel(edit pass: RenderPass, shop: Smithy, lights: Lighting) {
-  grid = cells.upload(shop)
-  pass.draw_quads(
-    gpu.Buffer.of([shop.tongs.at]),
-    :premultiplied,
-    head => Quad.rectangle(head + vec2(0, chisel_size.y / 2), chisel_size + 2, 0),
-    (pixel, head) => {
-      at = (pixel.position_2d() - head) / cell_size
-      var paint = lights.brush_at(pixel.position_2d())
-      paint.flat(cells.outline(at) * cell_size - lights.pixel_size * 1.5, black, opacity: 0.85)
-      paint.flat(cells.outline(at) * cell_size, surface.color_at(at, cells.sample_at(grid, at)))
-      paint.color
-    },
-  )
 }
 
 fn draw_hoist(edit pass: RenderPass, shop: Smithy, lights: Lighting) {

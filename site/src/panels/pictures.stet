@@ -3,6 +3,7 @@ import browser
 import graphics
 import shading { Camera2d, Vec2, vec2 }
 import ../draw/cameras
+import ../draw/chisel { Inspection }
 import ../draw/scene
 import ../session
 
@@ -20,6 +21,7 @@ pub fn draw() {
       cameras.close(fit(canvas), session.shop.tongs.at),
       session.shop,
       session.time,
+      inspection: Inspection { lens: session.lens, opened: session.opened, probe: session.probe },
     )
   }
 }
@@ -61,10 +63,16 @@ pub view Room() {
 }
 
 pub view CloseUp() {
+  fn point(event: PointerEvent) {
+    session.point_at(place_of(event, cameras.close(aspect_of(event), session.shop.tongs.at)))
+  }
+
   <canvas
     id="close-up"
     role="img"
     aria-label="The chisel, close up"
     on.mount={@close_canvas = element}
+    on.pointerdown={point(event)}
+    on.pointermove={point(event)}
   ></canvas>
 }

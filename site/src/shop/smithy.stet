@@ -37,6 +37,18 @@ pub fn Smithy.choose(edit self, job: Job) { (@job, @marks, @steps_on_anvil) = (j
 
 pub fn Smithy.place_of(self, cell: Cell) -> Vec2 { station.place_of(shape.sites[cell], @tongs.at) }
 
+pub fn Smithy.cell_at(self, place: Vec2) -> Cell? {
+  at = ((place - @tongs.at) / station.cell_size).map(shading.floor)
+  site = shape.Site {
+    column: at.x.to_int_clamped(-99, 99) + shape.columns / 2,
+    row: at.y.to_int_clamped(-99, 99),
+  }
+
+  if shape.contains(site) { shape.nearest_cell(site) } else { none }
+}
+
+pub fn Smithy.was_just_struck(self) -> Bool { @steps_on_anvil == steps_to_strike }
+
 pub fn Smithy.medium_at(self, cell: Cell) -> Medium { @tongs.station().medium_at(@place_of(cell)) }
 
 // How hard the oil or water is boiling around the chisel, from 0 to 1.
@@ -60,5 +72,5 @@ fn Smithy.work_hammer(edit self) {
   }
 
   @steps_on_anvil += 1
-  if @steps_on_anvil == steps_to_strike { @marks = blow.strike(@chisel, @job) }
+  if @was_just_struck() { @marks = blow.strike(@chisel, @job) }
 }

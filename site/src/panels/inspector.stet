@@ -1,0 +1,62 @@
+// The close-up, with its choice of lens, its legend, and the figures for one cell.
+import widgets/tabs
+import ../draw/lenses { Lens }
+import ../rules/blow
+import ../session
+import ../words
+import ./pictures { CloseUp }
+
+table legend(lens: Lens) -> (Str, Str) {
+  :surface => ("Straw, 205 °C", "Gray, 345 °C")
+  :heat    => ("Cold", "1,050 °C")
+  :carbon  => ("No carbon", "1.1%")
+  :cut     => ("Soft and tough", "Hard")
+}
+
+pub view Inspector() {
+  <aside class="inspector">
+    <tabs.Tabs
+      id="lens"
+      aria-label="Look at"
+      items={Lens.all}
+      selected={session.lens}
+      on.select={session.look_through(value)}
+    >
+      view label(lens) { {lens.label} }
+    </tabs.Tabs>
+    <tabs.Panel id="lens">
+      <CloseUp/>
+      <p class="legend legend-{session.lens.name}">
+        <span>{legend(session.lens).0}</span>
+        <span>{legend(session.lens).1}</span>
+      </p>
+    </tabs.Panel>
+    <Readout/>
+  </aside>
+}
+
+view Readout() {
+  live carbon = F64(session.shop.chisel.carbon.amounts[session.probe]) / 10_000.0
+
+  <div class="readout">
+    <small class="muted">"The ringed cell. Point at another to read it."</small>
+    <dl>
+      <div><dt>"Heat"</dt><dd>"{session.shop.chisel.degrees(session.probe)} °C"</dd></div>
+      <div><dt>"Carbon"</dt><dd>"{@carbon.to_fixed(2)}%"</dd></div>
+      <div>
+        <dt>"Hardness"</dt><dd>"{blow.hardness_at(session.shop.chisel, session.probe)} HV"</dd>
+      </div>
+    </dl>
+    <p>{words.describe(session.shop.chisel.grains[session.probe])}</p>
+  </div>
+}
+
+pub view Verdict() {
+  <div role="status">
+    if session.shop.marks is some(marks) {
+      <p class="verdict" class.sound={marks.all(mark => mark == :sound)}>
+        {words.verdict(marks, session.shop.job)}
+      </p>
+    }
+  </div>
+}
