@@ -63,7 +63,16 @@ h1 {
 .verdict { position: absolute; inset: 0.5rem 1rem auto; width: fit-content; margin: auto; padding: 0.3rem 1rem; font: clamp(0.85rem, 2cqw, 1.3rem) var(--font-heading); background: #3a100ce6; border: 1px solid #e0604a; border-radius: var(--radius); pointer-events: none; }
 .verdict.sound { background: #0e2c18e6; border-color: #5fbf7a; }
 
+.desk { grid-area: desk; display: grid; grid-template-columns: 1fr 1fr; gap: 1.5rem; min-height: 0; padding: 0.25rem 1rem 0.75rem; }
+.guide { display: flex; flex-direction: column; gap: 0.5rem; padding-top: 0.6rem; }
+.speech { margin: 0; font: italic clamp(1rem, 1.6vw, 1.4rem) / 1.35 var(--font-heading); color: #f3dfba; }
+.lessons { --gap: 0.35rem; margin-top: auto; }
+.lessons [aria-pressed="true"] { color: #241505; background: #e8b45a; }
+
 @media (max-width: 56rem) {
-  main { grid-template: "header" auto "stage" 56vw "inspector" 34rem "desk" auto / minmax(0, 1fr); height: auto; }
-  .inspector { margin-top: 0.75rem; border-left: 0; }
+  main { grid-template: "header" auto "stage" 56vw "guide" auto "inspector" 34rem / minmax(0, 1fr); height: auto; }
+  .desk { display: contents; }
+  .guide { grid-area: guide; padding: 1rem; }
+  .speech { min-height: 4.1em; }
+  .inspector { border-left: 0; }
 }

@@ -1,6 +1,7 @@
 // The page: it finds the GPU, steps the session 60 times a second, and lays out the panels.
 import gpu
 import ./panels/controls { JobButtons, StationButtons, Toolbar }
+import ./panels/guide { Guide }
 import ./panels/inspector { Inspector, Verdict }
 import ./panels/pictures { Room }
 import ./session
@@ -55,6 +56,7 @@ view Page() {
         <p class="alert warning" role="alert">"This page needs WebGPU to light the forge."</p>
       }
     </div>
+    <div class="desk"><Guide/></div>
     <Inspector/>
   </main>
 }

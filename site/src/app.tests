@@ -1,4 +1,4 @@
-import test_tabs { css, open_tab, role, wait }
+import test_tabs { becomes_true, css, open_tab, role, wait }
 import ./viewer { cell_hue, cell_pixel, drag_to, look, open_smithy, room_hue }
 
 with test_tabs
@@ -98,4 +98,24 @@ test "a new bar is marked as dented" {
   expect tab.texts(css(".verdict")) == ["On oak, 60 cells would dent (yellow)."]
   expect tab.texts(css(".readout dd")) == ["20 °C", "0.18%", "142 HV"]
   expect (cell_hue(tab, 9, 48), cell_hue(tab, 9, 56)) == (:orange, :yellow)
+}
+
+test "the smith's first lesson runs the colors down the blade, until someone takes the tongs" {
+  set_time_limit(4m)
+  tab = open_smithy()
+  wait(1s)
+  expect tab.has_text(css(".speech"), "Packed in hot charcoal")
+  expect becomes_true(60s, () => tab.has_text(css(".speech"), "There!"))
+  wait(2s)
+  look(tab)
+  bands = List.filled_by(12, k => cell_hue(tab, 8, 40 + 2 * k))
+  expect bands.first() == :blue and bands.has(:purple) and bands.last() == :yellow
+
+  tab.click("Anvil")
+  wait(15s)
+  expect tab.is_visible("It cuts granite without a mark.")
+  expect tab.attribute("Straw for granite", "aria-pressed") == "false"
+  tab.click("No charcoal")
+  expect tab.has_text(css(".speech"), "skip the charcoal")
+  expect tab.count(css(".verdict")) == 0
 }

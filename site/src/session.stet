@@ -5,6 +5,8 @@ import ./rules/blow { Job }
 import ./rules/shape { Cell }
 import ./shop/smithy { Smithy, step_seconds }
 import ./shop/station { Station }
+import ./teaching/lessons { Lesson }
+import ./teaching/smith { Smith }
 
 // Shaders lose precision as their clock grows, so it starts again after half an hour.
 const steps_per_lap = 30 * 60 * smithy.steps_per_second
@@ -13,6 +15,9 @@ pub var shop = Smithy()
 pub var is_paused = false
 var steps = 0
 
+// This is none while the apprentice has the tongs.
+pub var teacher: Smith? = none
+
 // The close-up shows `opened` of the chisel through the lens, and gives the figures for `probe`.
 pub var lens = Lens.surface
 pub var opened: F32 = 1
@@ -20,10 +25,13 @@ pub var probe: Cell = shape.edge
 
 pub live time = F32(@steps % steps_per_lap) * step_seconds
 
+task begin_first_lesson { watch(:straw) }
+
 pub fn step() {
   @opened = min(@opened + step_seconds * 1.2, 1)
   if @is_paused { return }
   was_marked = @shop.marks is not none
+  if edit @teacher is some(working) { working.step(edit @shop) }
   @shop.step()
   @steps += 1
 
@@ -72,4 +80,9 @@ pub fn choose(job: Job) {
   @shop.choose(job)
 }
 
-fn take_tongs() { @is_paused = false }
+pub fn watch(lesson: Lesson) {
+  take_new_bar()
+  @teacher = Smith.begin(lesson, edit @shop)
+}
+
+fn take_tongs() { (@teacher, @is_paused) = (none, false) }

@@ -17,7 +17,7 @@ const station_width: F32 = 42
 const chimney_top: F32 = -300
 
 pub fn draw(edit pass: RenderPass, shop: Smithy, lights: Lighting) {
-  draw_fires(edit pass, lights)
+  draw_fires(edit pass, if shop.is_flame_low() { 2.5 } else { 9 }, lights)
   for (stop, liquid) in [(Station.oil, troughs.oil), (Station.water, troughs.water)] {
     boil = if shop.tongs.station() == stop { shop.boil() } else { 0 }
     draw_station(edit pass, stop, 56, lights, (edit paint, at) => {
@@ -36,7 +36,7 @@ pub fn draw(edit pass: RenderPass, shop: Smithy, lights: Lighting) {
   })
 }
 
-fn draw_fires(edit pass: RenderPass, lights: Lighting) {
+fn draw_fires(edit pass: RenderPass, jet_length: F32, lights: Lighting) {
   time = lights.time
   draw_station(edit pass, :charcoal, 46, lights, (edit paint, at) => {
     fires.paint_charcoal_box(edit paint, at, time)
@@ -47,7 +47,7 @@ fn draw_fires(edit pass: RenderPass, lights: Lighting) {
   })
 
   draw_station(edit pass, :flame, 54, lights, (edit paint, at) => {
-    fires.paint_burner(edit paint, at, time)
+    fires.paint_burner(edit paint, at, jet_length, time)
   })
 }
 

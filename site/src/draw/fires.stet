@@ -31,7 +31,7 @@ pub fn paint_forge(edit paint: Brush, at: Vec2, time: F32) {
   paint.flat(max(mouth, heap(at)), coals(at, 3.4, 1010 - smoothstep(fill_y, 95, at.y) * 70, time))
 }
 
-pub fn paint_burner(edit paint: Brush, at: Vec2, time: F32) {
+pub fn paint_burner(edit paint: Brush, at: Vec2, jet_length: F32, time: F32) {
   side = mirrored(at)
   pipe = box(at, vec2(0, 60), vec2(13, 28), rounding: 5).abs() - 0.7
   paint.solid(max(pipe, flame_y - at.y), rgb(0.6, 0.22, 0.1))
@@ -45,7 +45,7 @@ pub fn paint_burner(edit paint: Brush, at: Vec2, time: F32) {
   )
 
   // Each side has three jets, which point at the chisel.
-  along = (11.1 - side.x) / 9
+  along = (11.1 - side.x) / jet_length
   wobble = (noise(vec2(side.x * 0.6 + time * 14, at.y * 0.5 + at.x)) - 0.5) * along * 2
   off_axis = ((at.y - flame_y + wobble).abs() - 1.5).abs() - 1.5
   is_lit = smoothstep(0, 0.03, along)

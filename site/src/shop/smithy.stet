@@ -49,18 +49,27 @@ pub fn Smithy.cell_at(self, place: Vec2) -> Cell? {
 
 pub fn Smithy.was_just_struck(self) -> Bool { @steps_on_anvil == steps_to_strike }
 
-pub fn Smithy.medium_at(self, cell: Cell) -> Medium { @tongs.station().medium_at(@place_of(cell)) }
+// The flame is turned down while the chisel is swung through it, or it would scorch the thin edge.
+pub fn Smithy.is_flame_low(self) -> Bool {
+  @tongs.station() == :flame and (@tongs.goal - @tongs.at).length() > 6
+}
+
+pub fn Smithy.surroundings(self) -> Surroundings {
+  if @is_flame_low() { return List.filled(shape.cell_count, Medium.air) }
+  here = @tongs.station()
+  List.filled_by(shape.cell_count, cell => here.medium_at(@place_of(cell)))
+}
 
 // How hard the oil or water is boiling around the chisel, from 0 to 1.
 pub fn Smithy.boil(self) -> F32 {
-  wet = shape.skin.filter(cell => @medium_at(cell) is :oil | :water)
+  around = @surroundings()
+  wet = shape.skin.filter(cell => around[cell] is :oil | :water)
   saturate(F32(wet.sum(cell => max(@chisel.degrees(cell) - 60, 0))) / 12_000)
 }
 
 pub fn Smithy.step(edit self) {
   @tongs.step(step_seconds)
-  here = @tongs.station()
-  around: Surroundings = List.filled_by(shape.cell_count, cell => here.medium_at(@place_of(cell)))
+  around = @surroundings()
   for _ in 0..ticks_per_second / steps_per_second { @chisel.tick(around) }
   @work_hammer()
 }

@@ -7,17 +7,17 @@ test "four stations bury the whole chisel, each in its own medium" {
   var shop = Smithy()
   shop.carry_to(stop)
   shop.run_for(2)
-  expect shape.skin.all(cell => shop.medium_at(cell).name == stop.name)
+  expect shape.skin.all(cell => shop.surroundings()[cell].name == stop.name)
   shop.lift()
   shop.run_for(1)
-  expect shape.skin.all(cell => shop.medium_at(cell) == :air)
+  expect shape.skin.all(cell => shop.surroundings()[cell] == :air)
 }
 
 test "the flame plays on the shank, and leaves the edge alone" {
   var shop = Smithy()
   shop.carry_to(:flame)
   shop.run_for(2)
-  expect (shop.medium_at(shape.flank), shop.medium_at(shape.edge)) == (:flame, :air)
+  expect (shop.surroundings()[shape.flank], shop.surroundings()[shape.edge]) == (:flame, :air)
 }
 
 test "dipping only the blade hardens only the blade" {

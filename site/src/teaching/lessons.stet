@@ -1,0 +1,107 @@
+// What the smith shows an apprentice. The smith only moves the tongs, and the steel does the rest.
+import ../rules/blow { Job }
+import ../rules/film { Color }
+import ../shop/station { Station }
+
+pub table Lesson | title: Str          | job: Job {
+  straw          | "Straw for granite" | :granite
+  purple         | "Purple for iron"   | :iron
+  one_heat       | "Blue in one heat"  | :oak
+  untempered     | "No temper"         | :granite
+  no_carbon      | "No charcoal"       | :iron
+}
+
+// A dip puts only the blade under.
+pub type Move = into(Station) | dip(Station) | over(Station)
+
+// What the smith waits for before going on.
+pub type Cue = seconds(Int) | edge_turns(Color) | core_below(degrees: Int)
+
+pub data Stage { move: Move, until: Cue, words: Text }
+
+fn stage(move: Move, until: Cue, words: Str) -> Stage { Stage { move, until, words } }
+
+const pack = stage(
+  :into(:charcoal),
+  :seconds(14),
+  "Mild steel can't harden. Packed in hot charcoal, it takes in carbon through its skin.",
+)
+
+const quench = stage(
+  :into(:water),
+  :seconds(5),
+  "Straight into the water, while it's still bright. The skin sets as hard as glass.",
+)
+
+const polish =
+  stage(:into(:wheel), :seconds(3), "Polish off the black scale, or you'll never see the colors.")
+
+const stop_colors = stage(
+  :into(:water),
+  :core_below(50),
+  "There! Quench it before the colors run any farther. Cooling never takes them back.",
+)
+
+pub fn Lesson.stages(self) -> List<Stage> {
+  match self {
+    :straw => [
+      pack,
+      quench,
+      polish,
+      stage(
+        :into(:flame),
+        :edge_turns(:straw),
+        "Warm the shank gently, and watch the colors creep down. Wait for straw at the edge.",
+      ),
+      stop_colors,
+      test_blow("Cut open, it has a hard skin around a tough core."),
+    ]
+    :purple => [
+      pack,
+      stage(:into(:forge), :seconds(3), "A moment in the forge gives it a little more heat."),
+      stage(
+        :into(:oil),
+        :core_below(120),
+        "Oil draws the heat more slowly, so only the thin parts cool fast enough to harden.",
+      ),
+      polish,
+      stage(
+        :into(:flame),
+        :edge_turns(:purple),
+        "Iron jars an edge, so let the straw run off the end, and wait for purple.",
+      ),
+      stop_colors,
+      test_blow("The blade is hard, and the oil left the shank soft."),
+    ]
+    :one_heat => [
+      pack,
+      stage(:dip(:water), :seconds(5), "Here's an old trick. Dip only the blade."),
+      stage(:into(:wheel), :seconds(2), "Polish it, quickly."),
+      stage(
+        :over(:water),
+        :edge_turns(:blue),
+        "The heat that's left in the shank runs down and tempers the edge.",
+      ),
+      stop_colors,
+      test_blow(
+        "It was hardened and tempered in one heat. Blue is tough enough for a knot in oak."
+      ),
+    ]
+    :untempered => [
+      pack,
+      quench,
+      test_blow("This is why we temper. Hard steel is brittle until it has been rewarmed."),
+    ]
+    :no_carbon => [
+      stage(
+        :into(:forge),
+        :seconds(9),
+        "Suppose we skip the charcoal, and just get it good and hot.",
+      ),
+      stage(:into(:water), :seconds(5), "It was hot enough, and this is fast enough."),
+      test_blow("Without carbon, no quench can harden it."),
+    ]
+  }
+}
+
+fn test_blow(words: Str) -> Stage { stage(:into(:anvil), :seconds(10), words) }
