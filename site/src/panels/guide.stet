@@ -1,5 +1,6 @@
 // What the smith is saying, and the lessons to choose from.
 import ../session
+import ../teaching/advice
 import ../teaching/lessons { Lesson }
 
 pub view Guide() {
@@ -11,6 +12,7 @@ pub view Guide() {
       <p class="speech">{teacher.stage().words}</p>
     } else {
       <small class="muted">"You have the tongs. Pick a lesson below to watch the smith."</small>
+      <p class="speech">{advice.next_step(session.shop)}</p>
     }
     <div class="row lessons" role="group" aria-label="Lessons">
       for lesson in Lesson.all {

@@ -1,0 +1,47 @@
+// What the smith tells an apprentice who has the tongs. It goes by the state of the cutting edge.
+import ../rules/blow
+import ../rules/grain { Hardened, Softness }
+import ../rules/shape { core, edge }
+import ../rules/strength
+import ../shop/smithy { Smithy }
+
+// With this much carbon, a quench gives full hardness.
+const full_carbon = 8000
+
+// The blade is soaked well enough once the carbon has reached this cell, inside its tip.
+const behind_edge =
+  shape.nearest_cell(shape.Site { column: shape.columns / 2, row: shape.rows - 7 })
+
+pub fn next_step(shop: Smithy) -> Text {
+  is_soaked = shop.chisel.carbon.amounts[behind_edge] >= full_carbon
+  match shop.chisel.grains[edge] {
+    :soft(reason) if is_soaked => reheat(reason)
+    :soft(_) => "The blade needs carbon. Pack it in the charcoal."
+    :hot if is_soaked => "That's enough carbon, and enough heat. Plunge it in oil or water."
+    :hot => "It's hot enough, but the blade needs a longer soak in the charcoal."
+    :cooling(_) => "It's losing its heat. It has to cool fast now, or it won't harden."
+    :hard(steel) => temper(shop, steel)
+  }
+}
+
+fn reheat(reason: Softness) -> Text {
+  cause = if reason == :too_slow { "It cooled too slowly." } else { "It has its carbon." }
+  "{cause} Heat it in the forge, and then quench it."
+}
+
+fn temper(shop: Smithy, steel: Hardened) -> Text {
+  (chisel, job) = (shop.chisel, shop.job)
+  if blow.hardness_at(chisel, edge) < job.hardness {
+    "The edge is too soft for {job.name}. Harden it again, from the charcoal."
+  } else if strength.toughness(:hard(steel)) >= job.toughness {
+    if chisel.degrees(core) > grain.sets_at {
+      "That's the temper for {job.name}. Quench it!"
+    } else {
+      "The edge is right for {job.name}. Try it on the anvil."
+    }
+  } else if chisel.color(edge) == :black {
+    "The edge is hard, but brittle. Once it's cool, polish it on the wheel so that the colors show."
+  } else {
+    "Warm the shank in the flame, until the edge turns {job.temper}."
+  }
+}
