@@ -73,7 +73,10 @@ test "the lenses show heat, carbon and hardness, and an untempered edge is marke
   expect cell_hue(tab, 9, 60) == :blue
 
   tab.click("Water")
-  wait(4s)
+  wait(1s)
+  look(tab)
+  expect room_hue(tab, 105.0, 52.0) is :white | :gray  // This is steam, in front of the dark wall.
+  wait(3s)
   tab.click("Anvil")
   wait(4s)
   look(tab)

@@ -3,6 +3,7 @@ import shading { Vec2, vec2 }
 import ./draw/lenses { Lens }
 import ./rules/blow { Job }
 import ./rules/shape { Cell }
+import ./shop/motes { Motes }
 import ./shop/smithy { Smithy, step_seconds }
 import ./shop/station { Station }
 import ./teaching/lessons { Lesson }
@@ -12,6 +13,7 @@ import ./teaching/smith { Smith }
 const steps_per_lap = 30 * 60 * smithy.steps_per_second
 
 pub var shop = Smithy()
+pub var air = Motes()
 pub var is_paused = false
 var steps = 0
 
@@ -33,6 +35,7 @@ pub fn step() {
   was_marked = @shop.marks is not none
   if edit @teacher is some(working) { working.step(edit @shop) }
   @shop.step()
+  @air.step(@shop)
   @steps += 1
 
   // The chisel is shown cut open for as long as it stands on the anvil.

@@ -4,7 +4,9 @@ import gpu
 import graphics { Frame, RenderPass, Texture }
 import shading { Camera2d, Quad, Rgb, Vec2, black, direction, smoothstep, tanh, transparent, vec2 }
 import ../rules/shape
+import ../shop/motes { Mote }
 import ../shop/smithy { Smithy }
+import ./air
 import ./bench
 import ./chisel { Inspection }
 import ./hoist { Hoist }
@@ -23,6 +25,7 @@ pub fn draw(
   canvas: HTMLCanvasElement,
   camera: Camera2d,
   shop: Smithy,
+  specks: [Mote],
   time: F32,
   inspection: Inspection = Inspection {},
 ) {
@@ -40,6 +43,7 @@ pub fn draw(
     bench.draw(edit pass, shop, lights)
     chisel.draw(edit pass, shop, inspection, lights)
     draw_hoist(edit pass, shop, lights)
+    air.draw(edit pass, specks)
   })
 
   halo = frame.render_to_texture(192, 128, transparent, (edit pass) => {

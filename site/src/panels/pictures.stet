@@ -12,7 +12,7 @@ var close_canvas: HTMLCanvasElement? = none
 
 pub fn draw() {
   if @room_canvas is some(canvas) {
-    scene.draw(canvas, cameras.wide(fit(canvas)), session.shop, session.time)
+    scene.draw(canvas, cameras.wide(fit(canvas)), session.shop, session.air.all, session.time)
   }
 
   if @close_canvas is some(canvas) {
@@ -20,6 +20,7 @@ pub fn draw() {
       canvas,
       cameras.close(fit(canvas), session.shop.tongs.at),
       session.shop,
+      session.air.all,
       session.time,
       inspection: Inspection { lens: session.lens, opened: session.opened, probe: session.probe },
     )
