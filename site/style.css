@@ -69,10 +69,25 @@ h1 {
 .lessons { --gap: 0.35rem; margin-top: auto; }
 .lessons [aria-pressed="true"] { color: #241505; background: #e8b45a; }
 
+.notebook { display: flex; flex-direction: column; min-width: 0; min-height: 0; }
+.notebook [role="tabpanel"] { flex: 1; min-height: 0; margin: 0; padding: 0.4rem 0 0; overflow: auto; }
+/* The table's usual columns are too wide for the notebook. */
+.notebook table { width: 100% !important; min-width: 0 !important; table-layout: auto; }
+.notebook :is(col, td, th) { width: auto !important; min-width: 0; height: auto; padding: 0.1rem 0.3rem; font-size: 0.75rem; }
+.balance { margin: 0 0 0.2rem; font-size: 0.78rem; color: var(--muted-foreground); }
+.chart { position: relative; height: 100%; overflow: hidden; background: #1b1614; border-radius: var(--radius); }
+.chart svg { position: absolute; width: calc(100% - 8rem); height: 100%; }
+.chart polyline { fill: none; stroke: currentColor; stroke-width: 2; stroke-linejoin: round; vector-effect: non-scaling-stroke; }
+.chart .probe { color: #fff1cf; }
+.chart .core { color: #e8703d; }
+.chart .key { position: absolute; top: 0.1rem; right: 0.4rem; display: flex; gap: 0.75rem; font-size: 0.72rem; }
+.level { position: absolute; inset-inline: 0; padding-right: 0.4rem; translate: 0 -100%; font-size: 0.7rem; text-align: right; color: var(--muted-foreground); border-bottom: 1px dashed #4d4038; }
+
 @media (max-width: 56rem) {
-  main { grid-template: "header" auto "stage" 56vw "guide" auto "inspector" 34rem / minmax(0, 1fr); height: auto; }
+  main { grid-template: "header" auto "stage" 56vw "guide" auto "inspector" 34rem "notebook" 16rem / minmax(0, 1fr); height: auto; }
   .desk { display: contents; }
   .guide { grid-area: guide; padding: 1rem; }
+  .notebook { grid-area: notebook; padding: 0 1rem 1rem; }
   .speech { min-height: 4.1em; }
   .inspector { border-left: 0; }
 }

@@ -3,6 +3,7 @@ import gpu
 import ./panels/controls { JobButtons, StationButtons, Toolbar }
 import ./panels/guide { Guide }
 import ./panels/inspector { Inspector, Verdict }
+import ./panels/notebook { Notebook }
 import ./panels/pictures { Room }
 import ./session
 import ./shop/smithy { step_seconds }
@@ -56,7 +57,7 @@ view Page() {
         <p class="alert warning" role="alert">"This page needs WebGPU to light the forge."</p>
       }
     </div>
-    <div class="desk"><Guide/></div>
+    <div class="desk"><Guide/><Notebook/></div>
     <Inspector/>
   </main>
 }

@@ -122,3 +122,24 @@ test "the smith's first lesson runs the colors down the blade, until someone tak
   expect tab.has_text(css(".speech"), "skip the charcoal")
   expect tab.count(css(".verdict")) == 0
 }
+
+test "the notebook charts the heat, and its ledger balances" {
+  set_time_limit(3m)
+  tab = open_smithy()
+  wait(6s)
+  tab.click("Pause")
+  curve = tab.attribute(css("polyline.probe"), "points") else ""
+
+  // The edge starts at 20 degrees, and ends close to the charcoal's 930.
+  expect curve.starts_with("0,98.2 ") and curve.cut_last(',').1?.starts_with("15.") == true
+
+  tab.click(role(:tab, "Ledger"))
+  figures = tab.texts(css("tbody td")).filter_map(text => text.replace(",", "").to_int())
+  expect figures[..4] == [936 * 20_000, 0, 936 * 1800, 0]
+  heat = figures.chunks(4).list().sum(row => row[0] - row[1])
+  carbon = figures.chunks(4).list().sum(row => row[2] - row[3])
+  expect carbon > 936 * 1800
+  expect tab.is_visible(
+    "The chisel holds {heat.with_commas()} units of heat and {carbon.with_commas()} of carbon."
+  )
+}

@@ -1,8 +1,10 @@
 // All that the page remembers, and the things that a person can do to it.
 import shading { Vec2, vec2 }
 import ./draw/lenses { Lens }
+import ./records { Diary }
 import ./rules/blow { Job }
 import ./rules/shape { Cell }
+import ./rules/steel { Steel }
 import ./shop/motes { Motes }
 import ./shop/smithy { Smithy, step_seconds }
 import ./shop/station { Station }
@@ -25,6 +27,10 @@ pub var lens = Lens.surface
 pub var opened: F32 = 1
 pub var probe: Cell = shape.edge
 
+// The notebook is written up a few times a second, and `noted` is the chisel as it was then.
+pub var diary = Diary()
+pub var noted = Steel()
+
 pub live time = F32(@steps % steps_per_lap) * step_seconds
 
 task begin_first_lesson { watch(:straw) }
@@ -37,10 +43,18 @@ pub fn step() {
   @shop.step()
   @air.step(@shop)
   @steps += 1
+  if @steps % (smithy.steps_per_second / records.entries_per_second) == 0 { write_up() }
 
   // The chisel is shown cut open for as long as it stands on the anvil.
   if @shop.was_just_struck() { look_through(:cut) }
   if was_marked and @shop.marks is none { look_through(:surface) }
+}
+
+fn write_up() {
+  // A chisel that's younger than the last one noted is a new bar, which gets a fresh page.
+  if @shop.chisel.ticks <= @noted.ticks { @diary = Diary() }
+  @diary.note(@shop.chisel)
+  @noted = @shop.chisel
 }
 
 pub fn look_through(chosen: Lens) {

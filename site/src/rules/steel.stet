@@ -22,7 +22,7 @@ pub type Steel {
   pub readonly carbon: Stock,
   pub readonly grains: List<Grain>,
   pub readonly films: List<Film>,
-  ticks: Int = 0,
+  pub readonly ticks: Int = 0,
 }
   claim @grains.size == cell_count and @films.size == cell_count
 
