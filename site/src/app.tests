@@ -106,8 +106,9 @@ test "a new bar is marked as dented" {
 test "the smith's first lesson runs the colors down the blade, until someone takes the tongs" {
   set_time_limit(4m)
   tab = open_smithy()
-  wait(1s)
-  expect tab.has_text(css(".speech"), "Packed in hot charcoal")
+  wait(9s)
+  expect tab.has_text(css(".speech"), "carbon seeps inward")
+  expect tab.attribute(role(:tab, "Carbon"), "aria-selected") == "true"
   expect becomes_true(60s, () => tab.has_text(css(".speech"), "There!"))
   wait(2s)
   look(tab)
@@ -126,6 +127,7 @@ test "the smith's first lesson runs the colors down the blade, until someone tak
 test "the notebook charts the heat, and its ledger balances" {
   set_time_limit(3m)
   tab = open_smithy()
+  tab.click("Charcoal")
   wait(6s)
   tab.click("Pause")
   curve = tab.attribute(css("polyline.probe"), "points") else ""

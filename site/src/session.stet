@@ -39,7 +39,7 @@ pub fn step() {
   @opened = min(@opened + step_seconds * 1.2, 1)
   if @is_paused { return }
   was_marked = @shop.marks is not none
-  if edit @teacher is some(working) { working.step(edit @shop) }
+  go_on_with_lesson()
   @shop.step()
   @air.step(@shop)
   @steps += 1
@@ -48,6 +48,13 @@ pub fn step() {
   // The chisel is shown cut open for as long as it stands on the anvil.
   if @shop.was_just_struck() { look_through(:cut) }
   if was_marked and @shop.marks is none { look_through(:surface) }
+}
+
+// The smith changes the lens only between stages, so a watcher can choose another meanwhile.
+fn go_on_with_lesson() {
+  before = @teacher?.stage().lens
+  if edit @teacher is some(working) { working.step(edit @shop) }
+  if @teacher?.stage().lens is some(after) and before != after { look_through(after) }
 }
 
 fn write_up() {

@@ -1,4 +1,5 @@
 // What the smith shows an apprentice. The smith only moves the tongs, and the steel does the rest.
+import ../draw/lenses { Lens }
 import ../rules/blow { Job }
 import ../rules/film { Color }
 import ../shop/station { Station }
@@ -17,14 +18,26 @@ pub type Move = into(Station) | dip(Station) | over(Station)
 // What the smith waits for before going on.
 pub type Cue = seconds(Int) | edge_turns(Color) | core_below(degrees: Int)
 
-pub data Stage { move: Move, until: Cue, words: Text }
+// `lens` is the one that best shows what the words are about.
+pub data Stage { move: Move, until: Cue, words: Text, lens: Lens }
 
-fn stage(move: Move, until: Cue, words: Str) -> Stage { Stage { move, until, words } }
+fn stage(move: Move, until: Cue, words: Str, lens: Lens = :surface) -> Stage {
+  Stage { move, until, words, lens }
+}
+
+const show_bar = stage(:over(:charcoal), :seconds(2), "Here's a new chisel, of soft, mild steel.")
 
 const pack = stage(
   :into(:charcoal),
-  :seconds(14),
-  "Mild steel can't harden. Packed in hot charcoal, it takes in carbon through its skin.",
+  :seconds(5),
+  "It has too little carbon to harden, so pack it in hot charcoal.",
+)
+
+const soak = stage(
+  :into(:charcoal),
+  :seconds(9),
+  "Once it's red hot, carbon seeps inward through the skin. Leave the core lean.",
+  lens: :carbon,
 )
 
 const quench = stage(
@@ -45,7 +58,9 @@ const stop_colors = stage(
 pub fn Lesson.stages(self) -> List<Stage> {
   match self {
     :straw => [
+      show_bar,
       pack,
+      soak,
       quench,
       polish,
       stage(
@@ -57,12 +72,15 @@ pub fn Lesson.stages(self) -> List<Stage> {
       test_blow("Cut open, it has a hard skin around a tough core."),
     ]
     :purple => [
+      show_bar,
       pack,
+      soak,
       stage(:into(:forge), :seconds(3), "A moment in the forge gives it a little more heat."),
       stage(
         :into(:oil),
         :core_below(120),
         "Oil draws the heat more slowly, so only the thin parts cool fast enough to harden.",
+        lens: :heat,
       ),
       polish,
       stage(
@@ -74,8 +92,10 @@ pub fn Lesson.stages(self) -> List<Stage> {
       test_blow("The blade is hard, and the oil left the shank soft."),
     ]
     :one_heat => [
+      show_bar,
       pack,
-      stage(:dip(:water), :seconds(5), "Here's an old trick. Dip only the blade."),
+      soak,
+      stage(:dip(:water), :seconds(5), "Here's an old trick. Dip only the blade.", lens: :heat),
       stage(:into(:wheel), :seconds(2), "Polish it, quickly."),
       stage(
         :over(:water),
@@ -88,7 +108,9 @@ pub fn Lesson.stages(self) -> List<Stage> {
       ),
     ]
     :untempered => [
+      show_bar,
       pack,
+      soak,
       quench,
       test_blow("This is why we temper. Hard steel is brittle until it has been rewarmed."),
     ]
