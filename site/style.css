@@ -9,7 +9,7 @@ main {
   grid-template:
     "header inspector" auto
     "stage inspector" minmax(0, 1fr)
-    "desk inspector" 14.5rem
+    "desk inspector" 14.75rem
     / minmax(0, 1fr) clamp(19rem, 24vw, 26rem);
   height: 100dvh;
   min-height: 38rem;
@@ -47,13 +47,14 @@ h1 {
 
 .inspector { grid-area: inspector; display: flex; flex-direction: column; min-height: 0; border-left: 1px solid var(--border); }
 #close-up { display: block; flex: 1 1 0; width: 100%; min-height: 0; }
+.inspector [role="tablist"] { gap: 0; }
 .inspector [role="tab"] { flex: 1; justify-content: center; }
 .inspector [role="tabpanel"] { display: flex; flex: 1 1 0; flex-direction: column; min-height: 0; margin: 0; padding: 0; }
 .legend { display: flex; justify-content: space-between; margin: 0; padding: 0.7rem 1rem 0; font-size: 0.8rem; background: linear-gradient(90deg, var(--ramp)) top / 100% 0.5rem no-repeat; }
 .legend-surface { --ramp: #d9c172, #bb7638, #8c3499, #2759bf, #728e9f; }
 .legend-heat { --ramp: #19307b, #9d30a6, #dc6830, #e2d97b; }
 .legend-carbon { --ramp: #d9d9cc, #7bc46f, #278885, #103050; }
-.legend-cut { --ramp: #61301d, #b57b45, #6199bc, #a6d3e9; }
+.legend-cut { --ramp: #6b3f20, #c08045 30%, #305998 30%, #a6d3e9; }
 .readout { padding: 0.5rem 1rem 0.75rem; }
 .readout dl { display: grid; grid-template-columns: repeat(3, 1fr); margin: 0.25rem 0; }
 .readout dt { font-size: 0.8rem; color: var(--muted-foreground); }

@@ -1,7 +1,7 @@
 // Draws the motes that are in the air and in the troughs.
 import gpu
 import graphics { RenderPass }
-import shading { Quad, Rgba, Vec2, gray, noise, rgb, smoothstep }
+import shading { Quad, Rgba, Vec2, gray, noise, rgb, smoothstep, vec2 }
 import ../shop/motes { Mote }
 import ./materials { incandescence }
 
@@ -17,9 +17,9 @@ pub fn draw(edit pass: RenderPass, all: [Mote]) {
 fn quad(mote: Mote) -> Quad {
   match mote.kind {
     :ember | :spark => Quad.stroke(mote.at, mote.at + mote.velocity * 0.04 + 0.01, 0.22)
-    :bubble => Quad.square(mote.at, 0.15 + mote.luck * 0.4 + mote.age * 0.6)
+    :bubble => Quad.square(mote.at, 0.12 + mote.luck.powi(2) * 0.35 + mote.age * 0.4)
     :steam | :smoke => Quad.square(mote.at, 2.5 + mote.age * 11)
-    :flare => Quad.rectangle(mote.at, shading.vec2(5, 10) * (1 - mote.age * 0.6), 0)
+    :flare => Quad.rectangle(mote.at, vec2(6, 15) * (1 - mote.age * 0.6), 0)
   }
 }
 

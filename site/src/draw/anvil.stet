@@ -1,16 +1,16 @@
 // The anvil, the block that lies on it, and the hammer. x is measured from the anvil's middle.
-import shading { Rgb, Vec2, direction, exp, mix, noise, rgb, sin, smoothstep, vec2 }
+import shading { Rgb, Vec2, direction, exp, mix, rgb, sin, smoothstep, vec2 }
 import ../rules/blow { Job }
 import ../shop/smithy { step_seconds, steps_to_strike }
 import ../shop/station { Station, block_y }
-import ./brush { Brush, box, circle, mirrored, stroke }
+import ./brush { Brush, box, circle, mirrored, mottle, stroke }
 import ./materials { brass, iron, wood }
 
 const handle_length: F32 = 15
 const raised_angle: F32 = 1.25
 
 pub table block_color(job: Job) -> Rgb {
-  :granite => rgb(0.52, 0.55, 0.66)
+  :granite => rgb(0.48, 0.56, 0.68)
   :iron    => rgb(0.05, 0.09, 0.2)
   :oak     => rgb(0.6, 0.3, 0.08)
 }
@@ -43,7 +43,7 @@ pub fn paint_anvil(edit paint: Brush, at: Vec2, block: Rgb) {
   paint.solid(min(min(body, horn), waist), iron(at) * (1.1 + polish))
   paint.solid(
     box(at, vec2(0, block_y + 2.5), vec2(6.5, 2.5), rounding: 0.7),
-    block * (0.65 + noise(at * 2.2) * 0.6),
+    block * (0.35 + mottle(at.rotate(direction(0.6)) * 1.6) * 1.1),
   )
 }
 

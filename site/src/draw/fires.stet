@@ -8,8 +8,8 @@ const brick: Rgb = rgb(0.24, 0.085, 0.05)
 
 pub fn paint_charcoal_box(edit paint: Brush, at: Vec2, time: F32) {
   paint.shine(rgb(0.3, 0.035, 0.004) * smoothstep(15, 0, (at - vec2(0, fill_y)).length()))
-  paint.solid(box(at, vec2(0, 78.5), vec2(12, 17.5), rounding: 1), iron(at))
-  paint.solid(box(mirrored(at), vec2(11.3, 61), vec2(1.8, 1)), iron(at) * 1.5)
+  paint.solid(box(at, vec2(0, 78.5), vec2(12, 17.5), rounding: 1), iron(at) * 0.45)
+  paint.solid(box(mirrored(at), vec2(11.3, 61), vec2(1.8, 1)), iron(at) * 0.8)
   if at.y > fill_y + 1 {
     paint.solid(circle(vec2(at.x.abs(), modulo(at.y, 4)), vec2(10.8, 2), 0.5), brass * 0.7)
   }

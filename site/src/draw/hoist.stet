@@ -44,7 +44,9 @@ fn paint_tongs(edit paint: Brush, at: Vec2) {
   (knuckle, tip) = (vec2(5.8, -1.2), vec2(4.6, 2))
   arms = min(stroke(at, ring, elbow, 0.35), stroke(at, elbow, pivot, 0.5))
   jaws = min(stroke(at, pivot, knuckle, 0.55), stroke(at, knuckle, tip, 0.6))
-  paint.solid(min(arms, jaws), iron(at) * 2.2)
+
+  // The tongs are darkened in firelight, which would otherwise turn them pink.
+  paint.solid(min(arms, jaws), iron(at) * 2.4 / (0.5 + paint.light.r * 1.2))
   paint.solid(
     min(circle(at, pivot, 0.7), min(circle(at, ring, 0.6), circle(at, elbow, 0.5))),
     brass,

@@ -1,5 +1,6 @@
 // The ways to look at the chisel, and the marks of a test blow.
 import shading { Rgb, Vec2, fract, noise, rgb, saturate, smoothstep }
+import ../rules/strength
 import ./brush { tile_random }
 import ./cells { Sample }
 import ./surface
@@ -45,14 +46,11 @@ fn carbon_color(carbon: F32) -> Rgb {
   )
 }
 
+// Soft steel is copper and hardened steel is blue, so that even a well tempered skin stands out.
 fn hardness_color(hardness: F32) -> Rgb {
-  ramp(
-    hardness / 850,
-    rgb(0.12, 0.03, 0.012),
-    rgb(0.5, 0.2, 0.06),
-    rgb(0.12, 0.33, 0.55),
-    rgb(0.4, 0.78, 1.15),
-  )
+  soft = F32(strength.unhardened_limit)
+  if hardness < soft + 1 { return rgb(0.62, 0.22, 0.06) * (0.2 + 0.8 * hardness / soft) }
+  rgb(0.03, 0.1, 0.32).mix(rgb(0.4, 0.78, 1.15), ((hardness - soft) / (850 - soft)).powi(2))
 }
 
 // Goes through four colors as `t` goes from 0 to 1.

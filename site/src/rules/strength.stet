@@ -3,24 +3,24 @@
 import ./grain { Grain, Hardened, sets_at }
 
 // Steel that hasn't hardened is never harder than this.
-pub const softest_hard = 260
+pub const unhardened_limit = 260
 
 // Tempering at this temperature undoes all of the hardening.
 const fully_tempered = 700
 
 pub fn hardness(grain: Grain, carbon: Int) -> Int {
-  claim if result > softest_hard { grain is :hard(_) }
+  claim if result > unhardened_limit { grain is :hard(_) }
 
   match grain {
     :hot => 30
-    :soft(_) | :cooling(_) => min(120 + carbon / 80, softest_hard)
+    :soft(_) | :cooling(_) => min(120 + carbon / 80, unhardened_limit)
     :hard(steel) => tempered_hardness(steel)
   }
 }
 
 fn tempered_hardness(steel: Hardened) -> Int {
   gain = (70 + steel.carbon / 15).clamp(0, 590)
-  softest_hard + gain * max(fully_tempered - steel.temper, 0) / (fully_tempered - sets_at)
+  unhardened_limit + gain * max(fully_tempered - steel.temper, 0) / (fully_tempered - sets_at)
 }
 
 // Hard steel is tougher for being tempered, for having less carbon, and for a gentler quench.

@@ -12,7 +12,7 @@ pub table Kind | seconds: F32 | weight: F32 | swirl: F32 {
   bubble       | 1.6          | -70         | 50
   steam        | 2.8          | -18         | 45
   smoke        | 3.2          | -14         | 35
-  flare        | 0.7          | -50         | 70
+  flare        | 0.9          | -50         | 70
 }
 
 // `age` goes from 0 to 1 over a mote's life, and `luck` is a random number from 0 to 1.
