@@ -46,6 +46,10 @@ pub fn Stock.share(edit self, link: Link, rate: Rate) {
   claim @amounts[link.first] + @amounts[link.second] == a + b
   claim if a >= b { a >= @amounts[link.first] >= @amounts[link.second] >= b }
   claim if a <= b { a <= @amounts[link.first] <= @amounts[link.second] <= b }
+  claim every other in 0..cell_count {
+    other == link.first or other == link.second or @amounts[other] == old @amounts[other]
+  }
+
   claim @opening == old @opening and @gained == old @gained and @lost == old @lost
 
   flow = (@amounts[link.first] - @amounts[link.second]) * rate / rate_scale
@@ -59,6 +63,11 @@ pub fn Stock.exchange(edit self, cell: Cell, medium: Medium, level: Amount, rate
   claim min(before, level) <= @amounts[cell] <= max(before, level)
   claim @gained[Int(medium)] == old @gained[Int(medium)] + max(@amounts[cell] - before, 0)
   claim @lost[Int(medium)] == old @lost[Int(medium)] + max(before - @amounts[cell], 0)
+  claim every other in 0..cell_count { other == cell or @amounts[other] == old @amounts[other] }
+  claim every k in 0..Medium.all.size {
+    k == Int(medium) or (@gained[k] == old @gained[k] and @lost[k] == old @lost[k])
+  }
+
   claim @opening == old @opening
 
   flow = (level - @amounts[cell]) * rate / rate_scale
