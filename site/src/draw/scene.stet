@@ -16,7 +16,10 @@ import ./room
 import ./surface
 
 const halo_samples = 32
-const halo_radius: F32 = 5
+
+// This is a share of the picture's height. If it grew in the close-up, the samples would show
+// apart.
+const halo_radius: F32 = 0.035
 
 // Turning by this much each time spreads samples evenly around a point.
 const golden_angle: F32 = 2.39996
@@ -59,7 +62,7 @@ fn halo_at(picture: Texture, uv: Vec2, view_size: Vec2) -> Rgb {
   var sum = black
   for k in 0..halo_samples {
     offset = direction(F32(k) * golden_angle) * (F32(k) / halo_samples * halo_radius)
-    color = picture.sample(uv + offset / view_size).rgb()
+    color = picture.sample(uv + offset * view_size.y / view_size).rgb()
     sum += color * smoothstep(0.8, 1.8, max(color.r, color.b))
   }
 
