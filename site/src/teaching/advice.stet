@@ -36,6 +36,8 @@ fn temper(shop: Smithy, steel: Hardened) -> Text {
   } else if strength.toughness(:hard(steel)) >= job.toughness {
     if chisel.degrees(core) > grain.sets_at {
       "That's the temper for {job.name}. Quench it!"
+    } else if shop.marks is not none {
+      "The edge held. Test it on something else, or take a new bar."
     } else {
       "The edge is right for {job.name}. Try it on the anvil."
     }

@@ -19,6 +19,7 @@ test "an apprentice who follows the advice half a second late makes a sound chis
 
   wait_until(edit shop, now => now.was_just_struck())
   expect shop.marks?.count(mark => mark != :sound) == 0
+  expect next_step(shop).starts_with("The edge held.")
 }
 
 fn wait_until(edit shop: Smithy, is_ready: fn(Smithy) -> Bool) {
