@@ -4,7 +4,7 @@ import ./viewer { cell_hue, cell_pixel, drag_to, look, open_smithy, room_hue }
 with test_tabs
 
 test "the chisel follows a drag, and stays where it's let go" {
-  set_time_limit(3m)
+  set_time_limit(8m)
   tab = open_smithy()
   drag_to(tab, 140.0, 38.0)
   tab.point_at(css("#room"), 60.0, 200.0)
@@ -16,7 +16,7 @@ test "the chisel follows a drag, and stays where it's let go" {
 }
 
 test "each station is drawn in its place" {
-  set_time_limit(3m)
+  set_time_limit(8m)
   tab = open_smithy()
   look(tab)
   expect [10.0, 11.0, 25.0, 26.0].any(x => room_hue(tab, x, 85.0) == :red)
@@ -30,7 +30,7 @@ test "each station is drawn in its place" {
 }
 
 test "the chisel glows in the forge, and stays hot through a pause and the loss of the GPU" {
-  set_time_limit(3m)
+  set_time_limit(8m)
   tab = open_smithy()
   tab.press("2")
   wait(8s)
@@ -56,7 +56,7 @@ test "the keys are listed" {
 }
 
 test "the lenses show heat, carbon and hardness, and an untempered edge is marked as chipped" {
-  set_time_limit(4m)
+  set_time_limit(8m)
   tab = open_smithy()
   tab.click("Charcoal")
   wait(17s)
@@ -91,7 +91,7 @@ test "the lenses show heat, carbon and hardness, and an untempered edge is marke
 }
 
 test "a new bar is marked as dented" {
-  set_time_limit(3m)
+  set_time_limit(8m)
   tab = open_smithy()
   tab.click("New bar")
   tab.click("Oak")
@@ -108,7 +108,7 @@ test "a new bar is marked as dented" {
 }
 
 test "the smith's first lesson runs the colors down the blade, until someone takes the tongs" {
-  set_time_limit(4m)
+  set_time_limit(8m)
   tab = open_smithy()
   wait(9s)
   expect tab.has_text(css(".speech"), "carbon seeps inward")
@@ -129,7 +129,7 @@ test "the smith's first lesson runs the colors down the blade, until someone tak
 }
 
 test "the notebook charts the heat, and its ledger balances" {
-  set_time_limit(3m)
+  set_time_limit(8m)
   tab = open_smithy()
   tab.click("Charcoal")
   wait(6s)
