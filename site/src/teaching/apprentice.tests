@@ -1,0 +1,64 @@
+// An apprentice for the tests, who goes by the smith's words and never looks at the steel.
+import ../shop/smithy { Smithy, steps_per_second }
+import ../shop/station { Station }
+import ./advice { next_step }
+
+pub table Bath | stop: Station {
+  oil | :oil
+  water | :water
+}
+
+// The steps between hearing something and doing it.
+pub type Delay = Int where 0 <= it <= steps_per_second
+
+// The delays are used in turn, one for each station that the smith names.
+pub data Apprentice { plunges_in: Bath, quenches_in: Bath, delays: [Delay; 6] }
+
+pub fn Apprentice.new(bath: Bath, delay: Delay) -> Apprentice {
+  Apprentice { plunges_in: bath, quenches_in: bath, delays: [delay; 6] }
+}
+
+// Does as the smith says until it says that the chisel held, and returns all that it said.
+pub fn Apprentice.follow(self, edit shop: Smithy) -> List<Text> {
+  var heard = List<Text>(), errands = List<(Int, Station)>(), done = 0
+  for now in 0..120 * steps_per_second {
+    words = next_step(shop)
+    if heard.last() != words {
+      heard.push(words)
+      if words.contains("held") { return heard }
+      if @station_named(words) is some(stop) {
+        errands.push((now + @delays[errands.size % @delays.size], stop))
+      }
+    }
+
+    while errands.get(done) is some((due, stop)) and due <= now {
+      shop.carry_to(stop)
+      done += 1
+    }
+
+    shop.step()
+  }
+
+  panic("there's no sound chisel after two minutes of: {heard.join(" / ")}")
+}
+
+fn Apprentice.station_named(self, words: Str) -> Station? {
+  if words.contains("Keep it in") { return none }
+  if words.contains("oil or water") { return @plunges_in.stop }
+  if words.contains("Quench it!") { return @quenches_in.stop }
+  Station.all.first_where(stop => words.contains(stop.name))
+}
+
+pub fn spend(edit shop: Smithy, seconds: Int, stop: Station) {
+  shop.carry_to(stop)
+  for _ in 0..seconds * steps_per_second { shop.step() }
+}
+
+pub fn wait_until(edit shop: Smithy, is_ready: fn(Smithy) -> Bool) {
+  for _ in 0..60 * steps_per_second {
+    if is_ready(shop) { return }
+    shop.step()
+  }
+
+  panic("after a minute, the advice is still: {next_step(shop)}")
+}
