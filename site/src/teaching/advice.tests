@@ -1,28 +1,5 @@
-import ../shop/station { Station }
 import ../words { verdict }
-import ./apprentice { Apprentice, spend, wait_until }
-
-test "an apprentice who follows the advice half a second late makes a sound chisel" {
-  var shop = Smithy()
-  shop.choose(blow.Job.all[each(0..3)])
-  for (word, stop) in [
-    ("Pack", Station.charcoal),
-    ("Plunge", Station.water),
-    ("polish", Station.wheel),
-    ("Warm", Station.flame),
-    ("Quench it!", Station.water),
-    ("anvil", Station.anvil),
-  ] {
-    wait_until(edit shop, now => next_step(now).contains(word))
-    if stop == :wheel { wait_until(edit shop, now => now.chisel.degrees(core) < 100) }
-    for _ in 0..30 { shop.step() }
-    shop.carry_to(stop)
-  }
-
-  wait_until(edit shop, now => now.was_just_struck())
-  expect shop.marks?.count(mark => mark != :sound) == 0
-  expect next_step(shop).starts_with("The edge held.")
-}
+import ./apprentice { Apprentice, Bath, spend, wait_until }
 
 fn new_bar(job: blow.Job) -> Smithy {
   var shop = Smithy()
@@ -53,4 +30,46 @@ test "oak, with oil and a second late, leaves no mark" {
   heard = Apprentice(:oil, 60).follow(edit shop)
   expect anvil_says(shop) == "It cuts oak without a mark."
   expect heard.last() == "The edge held. Test it on something else, or take a new bar."
+}
+
+test "the smith says to keep it in, and names the wheel once no cell could temper another" {
+  bath = each(Bath.oil, Bath.water).stop
+  var shop = ready_to_plunge(:granite)
+  shop.carry_to(bath)
+  wait_until(edit shop, now => now.surroundings()[edge] is :oil | :water)
+  while shop.chisel.heat.amounts.any(heat => heat >= 151_000) {
+    expect next_step(shop) == "Keep it in the {bath.name}, until it's cool right through."
+    shop.step()
+  }
+
+  expect next_step(shop).contains("polish it on the wheel")
+}
+
+test "a chisel that's lifted out too soon is sent back" {
+  var shop = ready_to_plunge(:oak)
+  shop.carry_to(:water)
+  wait_until(edit shop, now => now.chisel.grains[edge] is :hard(_))
+  shop.lift()
+  wait_until(edit shop, now => now.surroundings()[edge] == :air)
+  expect next_step(shop) == "The edge is hard, but the rest is still hot. Cool it in oil or water."
+}
+
+fn expect_sound_after(pupil: Apprentice, take start: Smithy) {
+  var shop = start
+  _ = pupil.follow(edit shop)
+  expect anvil_says(shop) == "It cuts {shop.job.name} without a mark."
+}
+
+test "every job comes out right, in either bath, at once or a second late" {
+  pupil = Apprentice {
+    plunges_in: each(Bath.oil, Bath.water),
+    quenches_in: each(Bath.oil, Bath.water),
+    delays: [each(0, 30, 60); 6],
+  }
+
+  expect_sound_after(pupil, new_bar(blow.Job.all[each(0..3)]))
+}
+
+test "a new bar comes out right, however the delays vary" (job: blow.Job, pupil: Apprentice) {
+  expect_sound_after(pupil, new_bar(job))
 }
