@@ -25,11 +25,26 @@ test "the smith keeps the chisel in the oil after its edge has hardened" {
   expect next_step(shop) == "Keep it in the oil, until it's cool right through."
 }
 
-test "oak, with oil and a second late, leaves no mark" {
+test "oak, with oil and a second late, ends blue with no mark" {
   var shop = new_bar(:oak)
   heard = Apprentice(:oil, 60).follow(edit shop)
+  expect shop.chisel.color(edge) == :blue
   expect anvil_says(shop) == "It cuts oak without a mark."
   expect heard.last() == "The edge held. Test it on something else, or take a new bar."
+}
+
+test "granite, in either bath and at once, ends straw with no mark" {
+  var shop = new_bar(:granite)
+  _ = Apprentice(each(Bath.water, Bath.oil), 0).follow(edit shop)
+  expect shop.chisel.color(edge) == :straw
+  expect anvil_says(shop) == "It cuts granite without a mark."
+}
+
+test "iron, with oil and half a second late, ends purple with no mark" {
+  var shop = new_bar(:iron)
+  _ = Apprentice(:oil, 30).follow(edit shop)
+  expect shop.chisel.color(edge) == :purple
+  expect anvil_says(shop) == "It cuts iron without a mark."
 }
 
 test "the smith says to keep it in, and names the wheel once no cell could temper another" {
