@@ -1,13 +1,14 @@
 // The test blow, which marks where the chisel would fail and leaves the steel as it was.
+import ./film { Color }
 import ./shape { Cell, cell_count }
 import ./steel { Steel }
 import ./strength { hardness, toughness }
 
 // What the chisel is driven into, and the hardness and toughness that its edge needs for that.
-pub table Job | label: Str | hardness: Int | toughness: Int | temper: Str {
-  granite     | "Granite"  | 745           | 27             | "straw"
-  iron        | "Iron"     | 695           | 45             | "purple"
-  oak         | "Oak"      | 635           | 56             | "blue"
+pub table Job | label: Str | hardness: Int | toughness: Int | temper: Color {
+  granite     | "Granite"  | 745           | 27             | :straw
+  iron        | "Iron"     | 695           | 45             | :purple
+  oak         | "Oak"      | 635           | 56             | :blue
 }
 
 pub type Mark = sound | chip | dent

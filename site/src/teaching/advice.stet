@@ -1,6 +1,7 @@
 // What the smith tells an apprentice who has the tongs. It goes by the state of the chisel.
-import ../rules/blow
+import ../rules/blow { Job }
 import ../rules/grain { Hardened, Softness }
+import ../rules/medium { Medium }
 import ../rules/shape { edge }
 import ../rules/steel { Steel }
 import ../rules/stock { per_degree }
@@ -14,48 +15,67 @@ const full_carbon = 8000
 const behind_edge =
   shape.nearest_cell(shape.Site { column: shape.columns / 2, row: shape.rows - 7 })
 
-pub fn next_step(shop: Smithy) -> Text {
-  around_edge = shop.tongs.station().medium_at(shop.place_of(edge))
-  if around_edge is :oil | :water and not is_cool(shop.chisel) {
-    return "Keep it in the {around_edge.name}, until it's cool right through."
+type Advice =
+  | pack
+  | soak_longer
+  | reheat(Softness)
+  | plunge
+  | hurry
+  | keep_in(Medium)
+  | cool_first
+  | polish
+  | warm_to_color
+  | quench
+  | harden_again
+  | try_it
+  | praise
+
+pub fn next_step(shop: Smithy) -> Text { advise(shop).words(shop.job) }
+
+fn Advice.words(self, job: Job) -> Text {
+  match self {
+    :pack => "The blade needs carbon. Pack it in the charcoal."
+    :soak_longer => "It's hot enough, but the blade needs a longer soak in the charcoal."
+    :reheat(:too_slow) => "It cooled too slowly. Heat it in the forge, and then quench it."
+    :reheat(_) => "It has its carbon. Heat it in the forge, and then quench it."
+    :plunge => "That's enough carbon, and enough heat. Plunge it in oil or water."
+    :hurry => "It's losing its heat. It has to cool fast now, or it won't harden."
+    :keep_in(bath) => "Keep it in the {bath.name}, until it's cool right through."
+    :cool_first => "The edge is hard, but the rest is still hot. Cool it in oil or water."
+    :polish => "The edge is hard, but brittle. Now polish it on the wheel, so that the colors show."
+    :warm_to_color => "Warm the shank in the flame, until the edge turns {job.temper.name}."
+    :quench => "That's the temper for {job.name}. Quench it!"
+    :harden_again => "The edge is too soft for {job.name}. Harden it again, from the charcoal."
+    :try_it => "The edge is right for {job.name}. Try it on the anvil."
+    :praise => "The edge held. Test it on something else, or take a new bar."
   }
+}
+
+fn advise(shop: Smithy) -> Advice {
+  around_edge = shop.tongs.station().medium_at(shop.place_of(edge))
+  if around_edge is :oil | :water and not is_cool(shop.chisel) { return :keep_in(around_edge) }
 
   is_soaked = shop.chisel.carbon.amounts[behind_edge] >= full_carbon
   match shop.chisel.grains[edge] {
-    :soft(reason) if is_soaked => reheat(reason)
-    :soft(_) => "The blade needs carbon. Pack it in the charcoal."
-    :hot if is_soaked => "That's enough carbon, and enough heat. Plunge it in oil or water."
-    :hot => "It's hot enough, but the blade needs a longer soak in the charcoal."
-    :cooling(_) => "It's losing its heat. It has to cool fast now, or it won't harden."
+    :soft(reason) if is_soaked => :reheat(reason)
+    :soft(_) => :pack
+    :hot if is_soaked => :plunge
+    :hot => :soak_longer
+    :cooling(_) => :hurry
     :hard(hardened) => temper(shop, hardened)
   }
 }
 
-fn reheat(reason: Softness) -> Text {
-  cause = if reason == :too_slow { "It cooled too slowly." } else { "It has its carbon." }
-  "{cause} Heat it in the forge, and then quench it."
-}
-
-fn temper(shop: Smithy, hardened: Hardened) -> Text {
+fn temper(shop: Smithy, hardened: Hardened) -> Advice {
   (chisel, job) = (shop.chisel, shop.job)
   if blow.hardness_at(chisel, edge) < job.hardness {
-    "The edge is too soft for {job.name}. Harden it again, from the charcoal."
+    :harden_again
   } else if strength.toughness(:hard(hardened)) >= job.toughness {
-    if not is_cool(chisel) {
-      "That's the temper for {job.name}. Quench it!"
-    } else if shop.marks is not none {
-      "The edge held. Test it on something else, or take a new bar."
-    } else {
-      "The edge is right for {job.name}. Try it on the anvil."
-    }
+    if not is_cool(chisel) { :quench } else if shop.marks is not none { :praise } else { :try_it }
   } else if chisel.color(edge) == :black {
-    if is_cool(chisel) {
-      "The edge is hard, but brittle. Now polish it on the wheel, so that the colors show."
-    } else {
-      "The edge is hard, but the rest is still hot. Cool it in oil or water."
-    }
+    if is_cool(chisel) { :polish } else { :cool_first }
   } else {
-    "Warm the shank in the flame, until the edge turns {job.temper}."
+    :warm_to_color
   }
 }
 

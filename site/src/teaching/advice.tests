@@ -1,13 +1,13 @@
 import ../words { verdict }
 import ./apprentice { Apprentice, Bath, spend, wait_until }
 
-fn new_bar(job: blow.Job) -> Smithy {
+fn new_bar(job: Job) -> Smithy {
   var shop = Smithy()
   shop.choose(job)
   shop
 }
 
-fn ready_to_plunge(job: blow.Job) -> Smithy {
+fn ready_to_plunge(job: Job) -> Smithy {
   var shop = new_bar(job)
   shop.carry_to(:charcoal)
   wait_until(edit shop, now => next_step(now).contains("Plunge"))
@@ -82,9 +82,9 @@ test "every job comes out right, in either bath, at once or a second late" {
     delays: [each(0, 30, 60); 6],
   }
 
-  expect_sound_after(pupil, new_bar(blow.Job.all[each(0..3)]))
+  expect_sound_after(pupil, new_bar(Job.all[each(0..3)]))
 }
 
-test "a new bar comes out right, however the delays vary" (job: blow.Job, pupil: Apprentice) {
+test "a new bar comes out right, however the delays vary" (job: Job, pupil: Apprentice) {
   expect_sound_after(pupil, new_bar(job))
 }
