@@ -52,6 +52,9 @@ fn Advice.words(self, job: Job) -> Text {
 }
 
 fn advise(shop: Smithy) -> Advice {
+  // The quench is never called while the edge shows an earlier color than the job's.
+  claim if result == :quench { Int(shop.chisel.color(edge)) >= Int(shop.job.temper) }
+
   around_edge = shop.tongs.station().medium_at(shop.place_of(edge))
   if around_edge is :oil | :water and not is_cool(shop.chisel) { return :keep_in(around_edge) }
 

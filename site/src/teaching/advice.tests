@@ -1,3 +1,5 @@
+import shading { vec2 }
+import ../shop/station { Station }
 import ../words { verdict }
 import ./apprentice { Apprentice, Bath, spend, wait_until }
 
@@ -69,10 +71,11 @@ test "a chisel that's lifted out too soon is sent back" {
   expect next_step(shop) == "The edge is hard, but the rest is still hot. Cool it in oil or water."
 }
 
-fn expect_sound_after(pupil: Apprentice, take start: Smithy) {
-  var shop = start
-  _ = pupil.follow(edit shop)
+fn expect_promised_chisel(job: Job, pupil: Apprentice) {
+  var shop = new_bar(job)
+  heard = pupil.follow(edit shop)
   expect anvil_says(shop) == "It cuts {shop.job.name} without a mark."
+  expect heard.any(words => words.ends_with("the edge turns {shop.chisel.color(edge).name}."))
 }
 
 test "every job comes out right, in either bath, at once or a second late" {
@@ -82,9 +85,63 @@ test "every job comes out right, in either bath, at once or a second late" {
     delays: [each(0, 30, 60); 6],
   }
 
-  expect_sound_after(pupil, new_bar(Job.all[each(0..3)]))
+  expect_promised_chisel(Job.all[each(0..3)], pupil)
 }
 
 test "a new bar comes out right, however the delays vary" (job: Job, pupil: Apprentice) {
-  expect_sound_after(pupil, new_bar(job))
+  expect_promised_chisel(job, pupil)
+}
+
+// Chooses the station, and then presses W this many times.
+fn hold_high(edit shop: Smithy, stop: Station, presses: Int) {
+  shop.tongs.reach_for(vec2(stop.x, stop.lowest - 4 * F32(presses)))
+}
+
+fn with_blade_dipped(job: Job, seconds: Int) -> Smithy {
+  var shop = ready_to_plunge(job)
+  hold_high(edit shop, :water, 5)
+  for _ in 0..seconds * smithy.steps_per_second { shop.step() }
+  shop
+}
+
+fn quench_at_the_call(edit shop: Smithy) {
+  wait_until(edit shop, now => next_step(now).ends_with("Quench it!"))
+  spend(edit shop, 5, :water)
+}
+
+test "the call gives the right color when the chisel is held higher in the flame" {
+  var shop = ready_to_plunge(Job.all[each(0..3)])
+  spend(edit shop, 12, each(Station.oil, Station.water))
+  spend(edit shop, 3, :wheel)
+  hold_high(edit shop, :flame, each(1, 2))
+  quench_at_the_call(edit shop)
+  expect shop.chisel.color(edge) == shop.job.temper
+}
+
+test "the shank's own heat gets the call too, whether or not the chisel has left the wheel" {
+  var shop = with_blade_dipped(Job.all[each(0..3)], each(4, 5))
+  spend(edit shop, 2, :wheel)
+  if each(true, false) { shop.lift() }
+  quench_at_the_call(edit shop)
+  spend(edit shop, 3, :anvil)
+  expect shop.chisel.color(edge) == shop.job.temper
+  expect anvil_says(shop) == "It cuts {shop.job.name} without a mark."
+}
+
+test "an edge that's still black gets the call by its heat" {
+  var shop = with_blade_dipped(Job.all[each(0..3)], 5)
+  shop.lift()
+  quench_at_the_call(edit shop)
+  spend(edit shop, 3, :anvil)
+  expect anvil_says(shop) == "It cuts {shop.job.name} without a mark."
+}
+
+test "a color from before the edge hardened has to be polished off" {
+  var shop = ready_to_plunge(:granite)
+  shop.carry_to(:oil)
+  wait_until(edit shop, now => now.chisel.degrees(edge) < 200)
+  spend(edit shop, 1, :wheel)
+  spend(edit shop, 5, :water)
+  expect shop.chisel.grains[edge] is :hard(_) and shop.chisel.color(edge) == :gray
+  expect next_step(shop).contains("polish it on the wheel")
 }
