@@ -15,6 +15,10 @@ const full_carbon = 8000
 const behind_edge =
   shape.nearest_cell(shape.Site { column: shape.columns / 2, row: shape.rows - 7 })
 
+// The edge is polished once more as it leaves the wheel. With this much heat to spare, its color
+// comes back on the way to the bath.
+const regrowth_degrees = 10
+
 type Advice =
   | pack
   | soak_longer
@@ -73,13 +77,23 @@ fn temper(shop: Smithy, hardened: Hardened) -> Advice {
   (chisel, job) = (shop.chisel, shop.job)
   if blow.hardness_at(chisel, edge) < job.hardness {
     :harden_again
-  } else if strength.toughness(:hard(hardened)) >= job.toughness {
-    if not is_cool(chisel) { :quench } else if shop.marks is not none { :praise } else { :try_it }
-  } else if chisel.color(edge) == :black {
+  } else if is_cool(chisel) and strength.toughness(:hard(hardened)) >= job.toughness {
+    if shop.marks is not none { :praise } else { :try_it }
+  } else if has_its_color(shop, hardened) {
+    :quench
+  } else if chisel.color(edge).from_degrees > hardened.temper {
+    // This film is from before the edge hardened, and would hide the colors.
     if is_cool(chisel) { :polish } else { :cool_first }
   } else {
     :warm_to_color
   }
+}
+
+// Whether the edge has got as far as the job's color, and has had that color's heat since it set.
+fn has_its_color(shop: Smithy, hardened: Hardened) -> Bool {
+  wanted = shop.job.temper
+  extra = if shop.tongs.destination() == :wheel { regrowth_degrees } else { 0 }
+  Int(shop.chisel.color(edge)) >= Int(wanted) and hardened.temper >= wanted.from_degrees + extra
 }
 
 // The thin edge cools long before the core. Until every cell is this cool, heat can creep back down
