@@ -101,7 +101,8 @@ test "a new bar is marked as dented" {
   wait(1s)
   look(tab)
   expect room_hue(tab, 187.0, 36.0) == :gray  // The hammer has come down on the chisel's head.
-  expect tab.texts(css(".speech")) == ["The blade needs carbon. Pack it in the charcoal."]
+  expect tab.texts(css(".speech"))
+    == ["The blade dented. The blade needs carbon. Pack it in the charcoal."]
   expect tab.texts(css(".verdict")) == ["On oak, 60 cells would dent (yellow)."]
   expect tab.texts(css(".readout dd")) == ["20 °C", "0.18%", "142 HV"]
   expect (cell_hue(tab, 9, 48), cell_hue(tab, 9, 56)) == (:orange, :yellow)

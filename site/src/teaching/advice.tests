@@ -145,3 +145,51 @@ test "a color from before the edge hardened has to be polished off" {
   expect shop.chisel.grains[edge] is :hard(_) and shop.chisel.color(edge) == :gray
   expect next_step(shop).contains("polish it on the wheel")
 }
+
+// A chisel for granite, just struck. It was quenched this many seconds after its edge turned straw.
+fn struck_after_straw(presses: Int, seconds_late: Int) -> Smithy {
+  var shop = new_bar(:granite)
+  spend(edit shop, 16, :charcoal)
+  spend(edit shop, 6, :water)
+  spend(edit shop, 3, :wheel)
+  hold_high(edit shop, :flame, presses)
+  wait_until(edit shop, now => now.chisel.color(edge) == :straw)
+  for _ in 0..seconds_late * smithy.steps_per_second { shop.step() }
+  spend(edit shop, 5, :water)
+  strike(edit shop)
+  shop
+}
+
+fn strike(edit shop: Smithy) {
+  shop.carry_to(:anvil)
+  wait_until(edit shop, now => now.marks is not none)
+}
+
+test "a head that missed the flame chips, and the advice mends it without hardening it again" {
+  var shop = struck_after_straw(2, 0)
+  expect anvil_says(shop) == "On granite, 42 cells would chip (red)."
+  expect next_step(shop)
+    == "The head chipped. It's still brittle in places. Warm it again, all the way down in the flame."
+
+  heard = Apprentice(each(Bath.oil, Bath.water), each(30, 0, 60)).follow(edit shop)
+  expect anvil_says(shop) == "It cuts granite without a mark."
+  expect shop.chisel.color(edge) == :straw and not heard.any(words => words.contains("charcoal"))
+}
+
+test "a blade that was quenched late dents, and the advice hardens it again" {
+  var shop = struck_after_straw(0, 2)
+  expect anvil_says(shop) == "On granite, 4 cells would dent (yellow)."
+  expect next_step(shop)
+    == "The blade dented. It's too soft for granite. Harden it again, from the charcoal."
+
+  _ = Apprentice(each(Bath.oil, Bath.water), each(30, 0, 60)).follow(edit shop)
+  expect anvil_says(shop) == "It cuts granite without a mark."
+  expect shop.chisel.color(edge) == :straw
+}
+
+test "a new bar dents, and is sent to the charcoal" {
+  var shop = new_bar(:oak)
+  strike(edit shop)
+  expect anvil_says(shop) == "On oak, 60 cells would dent (yellow)."
+  expect next_step(shop) == "The blade dented. The blade needs carbon. Pack it in the charcoal."
+}

@@ -4,8 +4,8 @@ import ../shop/station { Station }
 import ./advice { next_step }
 
 pub table Bath | stop: Station {
-  oil | :oil
-  water | :water
+  oil          | :oil
+  water        | :water
 }
 
 // The steps between hearing something and doing it.
