@@ -56,6 +56,11 @@ fn Advice.words(self, job: Job) -> Text {
 }
 
 fn advise(shop: Smithy) -> Advice {
+  // A chisel is praised only after a blow that marked none of its cells.
+  claim if result == :praise {
+    shop.marks is some(marks) and every mark in marks { mark == :sound }
+  }
+
   // The quench is never called while the edge shows an earlier color than the job's.
   claim if result == :quench { Int(shop.chisel.color(edge)) >= Int(shop.job.temper) }
 

@@ -193,3 +193,65 @@ test "a new bar dents, and is sent to the charcoal" {
   expect anvil_says(shop) == "On oak, 60 cells would dent (yellow)."
   expect next_step(shop) == "The blade dented. The blade needs carbon. Pack it in the charcoal."
 }
+
+test "a chisel with both marks hears of its dents first, and is told how to mend those" {
+  var shop = struck_after_straw(2, 1)
+  expect next_step(shop)
+    == "The blade dented, and the head chipped. "
+      + "It's too soft for granite. Harden it again, from the charcoal."
+}
+
+test "a chisel that chips while it's hot, and then tempers itself, needs another blow" {
+  var shop = with_blade_dipped(:granite, 10)
+  strike(edit shop)
+  spend(edit shop, 90, :anvil)
+  expect next_step(shop)
+    == "The blade chipped. Its own heat has tempered it since. Lift it, and try the anvil again."
+
+  shop.lift()
+  wait_until(edit shop, now => now.marks is none)
+  strike(edit shop)
+  expect next_step(shop).starts_with("The edge held.")
+}
+
+test "only praise says that the chisel held" (advice: Advice, job: Job) {
+  expect advice.words(job).contains("held") == (advice == :praise)
+}
+
+type Presses = Int where 0 <= it <= 8
+type Seconds = Int where 1 <= it <= 15
+data Visit { stop: Station, presses: Presses, seconds: Seconds }
+
+test "whatever was done to a chisel, the smith reports its marks, and leads on to a sound one" (
+  job: Job,
+  hardened_in: Bath?,
+  visits: [Visit; 3],
+  pupil: Apprentice,
+) {
+  var shop = new_bar(job)
+  if hardened_in is some(bath) {
+    spend(edit shop, 12, :charcoal)
+    spend(edit shop, 6, bath.stop)
+  }
+
+  for visit in visits {
+    hold_high(edit shop, visit.stop, visit.presses)
+    for _ in 0..visit.seconds * smithy.steps_per_second { shop.step() }
+  }
+
+  shop.choose(job)  // This gets a fresh blow, even if it's on the anvil already.
+  strike(edit shop)
+  marks = shop.marks else panic("it has just been struck")
+  words = next_step(shop)
+  report = words.cut('.').0
+  expect report.contains("dented") == marks.has(:dent)
+  expect report.contains("chipped") == marks.has(:chip)
+  if marks.any(mark => mark != :sound) {
+    expect not words.contains("held")
+    expect report.contains("head") == marks[..3 * shape.columns].any(mark => mark != :sound)
+    expect report.contains("blade") == marks[3 * shape.columns..].any(mark => mark != :sound)
+  }
+
+  _ = pupil.follow(edit shop)
+  expect anvil_says(shop) == "It cuts {job.name} without a mark."
+}
