@@ -1,6 +1,7 @@
 // What the page says about a cell and about a test blow.
 import ./rules/blow { Job, Mark }
 import ./rules/grain { Grain }
+import ./rules/shape
 
 pub fn describe(state: Grain) -> Text {
   match state {
@@ -30,3 +31,24 @@ expect verdict([:chip, :sound], :iron) == "On iron, 1 cell would chip (red)."
 
 expect verdict([:dent, :chip, :dent], :oak)
   == "On oak, 1 would chip (red) and 2 would dent (yellow)."
+
+// What a blow did and where, with the dents first. This is none if it left no mark.
+pub fn damage(marks: [Mark]) -> Text? {
+  match (parts_with(marks, :dent), parts_with(marks, :chip)) {
+    (some(dented), some(chipped)) => "The {dented} dented, and the {chipped} chipped."
+    (some(dented), none) => "The {dented} dented."
+    (none, some(chipped)) => "The {chipped} chipped."
+    (none, none) => none
+  }
+}
+
+// The head is the rows that the hammer jars, and all the rest counts as the blade.
+fn parts_with(marks: [Mark], mark: Mark) -> Text? {
+  head_cells = blow.head_rows * shape.columns
+  match (marks[..head_cells].has(mark), marks[head_cells..].has(mark)) {
+    (true, true) => "head and the blade"
+    (true, false) => "head"
+    (false, true) => "blade"
+    (false, false) => none
+  }
+}

@@ -14,7 +14,7 @@ pub table Job | label: Str | hardness: Int | toughness: Int | temper: Color {
 pub type Mark = sound | chip | dent
 
 // The hammer jars this many rows of the head, which need this much toughness.
-const head_rows = 3
+pub const head_rows = 3
 const head_shock = 20
 
 // The mark on each cell.

@@ -1,12 +1,12 @@
 // What the smith tells an apprentice who has the tongs. It goes by the state of the chisel.
-import ../rules/blow { Job }
+import ../rules/blow { Job, Mark }
 import ../rules/grain { Hardened, Softness }
 import ../rules/medium { Medium }
 import ../rules/shape { edge }
 import ../rules/steel { Steel }
 import ../rules/stock { per_degree }
-import ../rules/strength
 import ../shop/smithy { Smithy }
+import ../words { damage }
 
 // With this much carbon, a quench gives full hardness.
 const full_carbon = 8000
@@ -29,12 +29,17 @@ type Advice =
   | cool_first
   | polish
   | warm_to_color
+  | warm_again
   | quench
   | harden_again
   | try_it
+  | try_again
   | praise
 
-pub fn next_step(shop: Smithy) -> Text { advise(shop).words(shop.job) }
+pub fn next_step(shop: Smithy) -> Text {
+  step = advise(shop).words(shop.job)
+  if shop.marks is some(marks) and damage(marks) is some(report) { "{report} {step}" } else { step }
+}
 
 fn Advice.words(self, job: Job) -> Text {
   match self {
@@ -48,9 +53,11 @@ fn Advice.words(self, job: Job) -> Text {
     :cool_first => "The edge is hard, but the rest is still hot. Cool it in oil or water."
     :polish => "The edge is hard, but brittle. Now polish it on the wheel, so that the colors show."
     :warm_to_color => "Warm the shank in the flame, until the edge turns {job.temper.name}."
+    :warm_again => "It's still brittle in places. Warm it again, all the way down in the flame."
     :quench => "That's the temper for {job.name}. Quench it!"
-    :harden_again => "The edge is too soft for {job.name}. Harden it again, from the charcoal."
+    :harden_again => "It's too soft for {job.name}. Harden it again, from the charcoal."
     :try_it => "The edge is right for {job.name}. Try it on the anvil."
+    :try_again => "Its own heat has tempered it since. Lift it, and try the anvil again."
     :praise => "The edge held. Test it on something else, or take a new bar."
   }
 }
@@ -80,18 +87,30 @@ fn advise(shop: Smithy) -> Advice {
 
 fn temper(shop: Smithy, hardened: Hardened) -> Advice {
   (chisel, job) = (shop.chisel, shop.job)
-  if blow.hardness_at(chisel, edge) < job.hardness {
+
+  // A blow's marks go when the chisel is lifted, so the smith goes by those that one would leave.
+  foreseen = blow.strike(chisel, job)
+  if is_too_soft(shop, foreseen) {
     :harden_again
-  } else if is_cool(chisel) and strength.toughness(:hard(hardened)) >= job.toughness {
-    if shop.marks is not none { :praise } else { :try_it }
+  } else if is_cool(chisel) and not foreseen.has(:chip) {
+    marks = shop.marks else return :try_it
+    if marks.all(mark => mark == :sound) { :praise } else { :try_again }
   } else if has_its_color(shop, hardened) {
-    :quench
+    // The rest can go on tempering only while the edge is too cool for its color to run.
+    is_edge_safe = chisel.degrees(edge) < job.temper.from_degrees
+    if foreseen.has(:chip) and is_edge_safe { :warm_again } else { :quench }
   } else if chisel.color(edge).from_degrees > hardened.temper {
     // This film is from before the edge hardened, and would hide the colors.
     if is_cool(chisel) { :polish } else { :cool_first }
   } else {
     :warm_to_color
   }
+}
+
+// A shank that's still hot would dent too, so only the edge is judged until every cell has set.
+fn is_too_soft(shop: Smithy, foreseen: [Mark]) -> Bool {
+  has_set = shop.chisel.grains.all(state => state is :soft(_) | :hard(_))
+  blow.hardness_at(shop.chisel, edge) < shop.job.hardness or (has_set and foreseen.has(:dent))
 }
 
 // Whether the edge has got as far as the job's color, and has had that color's heat since it set.

@@ -139,10 +139,10 @@ test "an edge that's still black gets the call by its heat" {
 test "a color from before the edge hardened has to be polished off" {
   var shop = ready_to_plunge(:granite)
   shop.carry_to(:oil)
-  wait_until(edit shop, now => now.chisel.degrees(edge) < 200)
+  wait_until(edit shop, now => now.chisel.degrees(edge) < 180)
   spend(edit shop, 1, :wheel)
   spend(edit shop, 5, :water)
-  expect shop.chisel.grains[edge] is :hard(_) and shop.chisel.color(edge) == :gray
+  expect shop.chisel.grains[edge] is :hard(_) and shop.chisel.color(edge) == :blue
   expect next_step(shop).contains("polish it on the wheel")
 }
 
