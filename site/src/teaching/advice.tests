@@ -255,3 +255,20 @@ test "whatever was done to a chisel, the smith reports its marks, and leads on t
   _ = pupil.follow(edit shop)
   expect anvil_says(shop) == "It cuts {job.name} without a mark."
 }
+
+test "a chisel that's heated again isn't plunged until its whole blade is hot" {
+  var shop = struck_after_straw(0, 2)
+  shop.carry_to(each(Station.charcoal, Station.forge))
+  wait_until(edit shop, now => next_step(now).contains("Plunge"))
+  for cell, site in shape.sites {
+    if shape.width(site.row) < shape.columns { expect shop.chisel.grains[cell] == :hot }
+  }
+}
+
+test "an edge that has lost its carbon in the forge goes back to the charcoal" {
+  var shop = new_bar(:granite)
+  spend(edit shop, 16, :charcoal)
+  spend(edit shop, 12, :forge)
+  expect shop.chisel.carbon.amounts[edge] < 7000
+  expect next_step(shop) == "It's hot enough, but the blade needs a longer soak in the charcoal."
+}
