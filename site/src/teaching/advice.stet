@@ -2,10 +2,11 @@
 import ../rules/blow { Job, Mark }
 import ../rules/grain { Hardened, Softness }
 import ../rules/medium { Medium }
-import ../rules/shape { edge }
+import ../rules/shape { core, edge }
 import ../rules/steel { Steel }
 import ../rules/stock { per_degree }
 import ../shop/smithy { Smithy }
+import ../shop/station { Station }
 import ../words { damage }
 
 // With this much carbon, a quench gives full hardness.
@@ -23,6 +24,7 @@ type Advice =
   | pack
   | soak_longer
   | reheat(Softness)
+  | heat_through(Station)
   | plunge
   | hurry
   | keep_in(Medium)
@@ -47,6 +49,7 @@ fn Advice.words(self, job: Job) -> Text {
     :soak_longer => "It's hot enough, but the blade needs a longer soak in the charcoal."
     :reheat(:too_slow) => "It cooled too slowly. Heat it in the forge, and then quench it."
     :reheat(_) => "It has its carbon. Heat it in the forge, and then quench it."
+    :heat_through(fire) => "The edge is hot, but the core needs longer in the {fire.name}."
     :plunge => "That's enough carbon, and enough heat. Plunge it in oil or water."
     :hurry => "It's losing its heat. It has to cool fast now, or it won't harden."
     :keep_in(bath) => "Keep it in the {bath.name}, until it's cool right through."
@@ -74,12 +77,15 @@ fn advise(shop: Smithy) -> Advice {
   around_edge = shop.tongs.station().medium_at(shop.place_of(edge))
   if around_edge is :oil | :water and not is_cool(shop.chisel) { return :keep_in(around_edge) }
 
-  is_soaked = shop.chisel.carbon.amounts[behind_edge] >= full_carbon
+  // The edge is the first to take in carbon, and the first to lose it in the forge.
+  carbon = shop.chisel.carbon.amounts
+  is_soaked = min(carbon[edge], carbon[behind_edge]) >= full_carbon
   match shop.chisel.grains[edge] {
     :soft(reason) if is_soaked => :reheat(reason)
     :soft(_) => :pack
-    :hot if is_soaked => :plunge
-    :hot => :soak_longer
+    :hot if not is_soaked => :soak_longer
+    :hot if shop.chisel.grains[core] == :hot => :plunge
+    :hot => :heat_through(if shop.tongs.station() == :forge { :forge } else { :charcoal })
     :cooling(_) => :hurry
     :hard(hardened) => temper(shop, hardened)
   }

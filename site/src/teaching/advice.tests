@@ -23,7 +23,7 @@ test "the smith keeps the chisel in the oil after its edge has hardened" {
   shop.carry_to(:oil)
   wait_until(edit shop, now => now.chisel.grains[edge] is :hard(_))
   spend(edit shop, 1, :oil)
-  expect shop.chisel.degrees(shape.core) > 400
+  expect shop.chisel.degrees(core) > 400
   expect next_step(shop) == "Keep it in the oil, until it's cool right through."
 }
 
