@@ -150,3 +150,28 @@ test "the notebook charts the heat, and its ledger balances" {
     "The chisel holds {heat.with_commas()} units of heat and {carbon.with_commas()} of carbon."
   )
 }
+
+test "the smith keeps the chisel in the water, calls the quench, and owns up to a chipped head" {
+  set_time_limit(8m)
+  tab = open_smithy()
+  tab.click("New bar")
+  tab.click("Charcoal")
+  wait(16s)
+  tab.click("Water")
+  wait(1.5s)
+  expect tab.texts(css(".speech")) == ["Keep it in the water, until it's cool right through."]
+  wait(4.5s)
+  expect tab.has_text(css(".speech"), "polish it on the wheel")
+  tab.click("Wheel")
+  wait(3s)
+  tab.click("Flame")
+  tab.press("w")
+  tab.press("w")
+  expect becomes_true(10s, () => tab.has_text(css(".speech"), "Quench it!"))
+  tab.click("Water")
+  wait(5s)
+  tab.click("Anvil")
+  wait(3s)
+  expect tab.has_text(css(".verdict"), "cells would chip (red).")
+  expect tab.has_text(css(".speech"), "The head chipped. It's still brittle in places.")
+}
