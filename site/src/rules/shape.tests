@@ -18,3 +18,10 @@ test "every two neighbors have one link, and no other cells do" {
 
   expect links.map(link => (Int(link.first), Int(link.second))).sorted() == neighbors.sorted()
 }
+
+test "the skin is the cells that have fewer than four neighbors, each listed once" {
+  open = List
+    .filled_by(cell_count, cell => Cell(cell))
+    .filter(cell => links.count(link => link.first == cell or link.second == cell) < 4)
+  expect skin == open
+}

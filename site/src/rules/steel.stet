@@ -45,6 +45,21 @@ pub fn Steel.tick(edit self, around: Surroundings) {
   // The books are never balanced by rewriting what was there at the start.
   claim @heat.opening == old @heat.opening and @carbon.opening == old @carbon.opening
 
+  // Nothing is ever struck from the books, and a medium gets an entry only by touching the skin.
+  claim every medium: Medium {
+    only_grows(old @heat, @heat, medium) and only_grows(old @carbon, @carbon, medium)
+  }
+
+  claim every medium: Medium {
+    touches_skin(medium, around)
+      or (has_no_entry(old @heat, @heat, medium) and has_no_entry(old @carbon, @carbon, medium))
+  }
+
+  // Only charcoal ever adds carbon.
+  claim every medium: Medium {
+    medium == :charcoal or @carbon.gained[Int(medium)] == old @carbon.gained[Int(medium)]
+  }
+
   // Each grain sees every temperature that its cell has, which is what history.stet assumes.
   claim every cell in 0..cell_count {
     @grains[cell] == (old @grains[cell]).after(@degrees(cell), @carbon.amounts[cell])
@@ -60,6 +75,22 @@ pub fn Steel.tick(edit self, around: Surroundings) {
     @grains[cell] = @grains[cell].after(heat / per_degree, @carbon.amounts[cell])
     @films[cell] = film.after(@films[cell], heat, around[cell])
   }
+}
+
+spec fn touches_skin(medium: Medium, around: [Medium]) -> Bool {
+  require around.size == cell_count
+
+  any cell in shape.skin { around[cell] == medium }
+}
+
+spec fn only_grows(before: Stock, after: Stock, medium: Medium) -> Bool {
+  after.gained[Int(medium)] >= before.gained[Int(medium)]
+    and after.lost[Int(medium)] >= before.lost[Int(medium)]
+}
+
+spec fn has_no_entry(before: Stock, after: Stock, medium: Medium) -> Bool {
+  after.gained[Int(medium)] == before.gained[Int(medium)]
+    and after.lost[Int(medium)] == before.lost[Int(medium)]
 }
 
 fn conduct(edit heat: Stock, around: Surroundings) {

@@ -1,4 +1,13 @@
+import ./grain { ticks_per_second }
 import ./treatments { hard_cells, packed_and_cooled, soak }
+
+// A bar that's red hot all over its skin, so that carbon can move.
+fn red_hot() -> Steel {
+  var chisel = Steel()
+  soak(edit chisel, :forge, 5)
+  expect shape.skin.all(cell => chisel.grains[cell] == :hot)
+  chisel
+}
 
 test "charcoal and water give a hard skin around a soft core" {
   chisel = packed_and_cooled(:water, 4)
@@ -54,7 +63,8 @@ test "colors come in order, outlast cooling, and go only at the wheel" {
 data Dip { above: Medium, below: Medium, level: u8 }
 
 test "only the media that touch the chisel appear in its books" (dips: [Dip; 3]) {
-  var chisel = Steel()
+  start = if each(false, true) { red_hot() } else { Steel() }
+  var chisel = copy start
   for dip in dips {
     around = shape.sites.map(site => if site.row < dip.level / 4 { dip.above } else { dip.below })
     for _ in 0..8 { chisel.tick(around) }
@@ -62,6 +72,21 @@ test "only the media that touch the chisel appear in its books" (dips: [Dip; 3])
 
   for medium in Medium.all {
     if dips.any(dip => dip.above == medium or dip.below == medium) { continue }
-    expect chisel.heat.gained[Int(medium)] == 0 and chisel.heat.lost[Int(medium)] == 0
+    expect entries(chisel, medium) == entries(start, medium)
   }
+}
+
+fn entries(chisel: Steel, medium: Medium) -> List<Int> {
+  (heat, carbon, k) = (chisel.heat, chisel.carbon, Int(medium))
+  [heat.gained[k], heat.lost[k], carbon.gained[k], carbon.lost[k]]
+}
+
+test "a medium that's only at the inner cells moves no heat or carbon" {
+  inside = Medium.all[each(0..7)]
+  around =
+    List.filled_by(cell_count, cell => if shape.skin.has(cell) { Medium.air } else { inside })
+  var chisel = red_hot(), in_air = red_hot()
+  for _ in 0..ticks_per_second { chisel.tick(around) }
+  soak(edit in_air, :air, 1)
+  expect chisel.heat == in_air.heat and chisel.carbon == in_air.carbon
 }
