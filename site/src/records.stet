@@ -39,6 +39,10 @@ pub Account is Fields
 
 // What the bar began with, and then its dealings with each medium that it has had any with.
 pub fn accounts(chisel: Steel) -> List<Account> {
+  // The rows add up to all that's in the chisel.
+  claim result.sum(row => row.heat_in - row.heat_out) == chisel.heat.total()
+  claim result.sum(row => row.carbon_in - row.carbon_out) == chisel.carbon.total()
+
   opening = Account {
     name: "New bar",
     heat_in: chisel.heat.opening,

@@ -1,4 +1,4 @@
-import ./rules/treatments { packed_and_cooled }
+import ./rules/treatments { packed_and_cooled, soak }
 
 test "the accounts that are shown add up to what's in the chisel" {
   chisel = packed_and_cooled(:water, 2)
@@ -6,6 +6,20 @@ test "the accounts that are shown add up to what's in the chisel" {
   expect rows.map(row => row.name) == ["New bar", "Charcoal", "Water"]
   expect rows.sum(row => row.heat_in - row.heat_out) == chisel.heat.total()
   expect rows.sum(row => row.carbon_in - row.carbon_out) == chisel.carbon.total()
+}
+
+test "each gain and loss is in its own row and column" {
+  var chisel = packed_and_cooled(:forge, 5)
+  soak(edit chisel, :oil, 1)
+  has_entries = accounts(chisel).map(
+    row => (row.name, row.heat_in > 0, row.heat_out > 0, row.carbon_in > 0, row.carbon_out > 0)
+  )
+  expect has_entries == [
+    ("New bar", true, false, true, false),
+    ("Charcoal", true, false, true, false),
+    ("Forge", true, false, false, true),
+    ("Oil", false, true, false, false),
+  ]
 }
 
 test "the diary keeps only the last minute" {

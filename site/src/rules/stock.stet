@@ -23,6 +23,7 @@ pub type Stock {
 }
   claim @amounts.size == cell_count
   claim @gained.size == Medium.all.size and @lost.size == Medium.all.size
+  claim every k in 0..Medium.all.size { @gained[k] >= 0 and @lost[k] >= 0 }
   // Every unit was there at the start, or is on the books.
   claim @amounts.sum(amount => Int(amount)) == @opening + @gained.sum() - @lost.sum()
 
@@ -37,7 +38,11 @@ pub fn Stock.new(in_each_cell: Amount) -> Stock {
   }
 }
 
-pub fn Stock.total(self) -> Int { @amounts.sum(amount => Int(amount)) }
+pub fn Stock.total(self) -> Int {
+  claim result == @opening + @gained.sum() - @lost.sum()
+
+  @amounts.sum(amount => Int(amount))
+}
 
 // Moves part of the difference between two neighbors from the fuller to the emptier.
 pub fn Stock.share(edit self, link: Link, rate: Rate) {
