@@ -1,6 +1,6 @@
 // The whole chisel, which moves on a tick at a time. No other module can change its cells.
 import ./film { Film }
-import ./grain { Grain }
+import ./grain { Grain, critical, sets_at }
 import ./medium { Medium }
 import ./shape { Cell, cell_count }
 import ./stock { Stock, per_degree }
@@ -25,6 +25,19 @@ pub type Steel {
   pub readonly ticks: Int = 0,
 }
   claim @grains.size == cell_count and @films.size == cell_count
+  claim every cell in 0..cell_count {
+    agrees(@grains[cell], @heat.amounts[cell] / per_degree, @carbon.amounts[cell])
+  }
+
+// Whether a grain is true to its cell's present temperature and carbon.
+spec fn agrees(state: Grain, degrees: Int, carbon: Int) -> Bool {
+  match state {
+    :hot => degrees >= critical
+    :cooling(_) => sets_at < degrees < critical
+    :soft(_) => degrees < critical
+    :hard(hardened) => degrees <= hardened.temper < critical and hardened.carbon == carbon
+  }
+}
 
 pub fn Steel.new() -> Steel {
   claim every grain in result.grains { grain == :soft(:never_hot) }
@@ -60,6 +73,11 @@ pub fn Steel.tick(edit self, around: Surroundings) {
     medium == :charcoal or @carbon.gained[Int(medium)] == old @carbon.gained[Int(medium)]
   }
 
+  // Carbon neither enters nor leaves a cell that isn't red hot.
+  claim every cell in 0..cell_count {
+    (old self).degrees(cell) >= critical or @carbon.amounts[cell] == old @carbon.amounts[cell]
+  }
+
   // Each grain sees every temperature that its cell has, which is what history.stet assumes.
   claim every cell in 0..cell_count {
     @grains[cell] == (old @grains[cell]).after(@degrees(cell), @carbon.amounts[cell])
@@ -71,6 +89,10 @@ pub fn Steel.tick(edit self, around: Surroundings) {
   if @ticks % ticks_per_seep == 0 { seep(edit @carbon, @grains, around) }
   @ticks += 1
   for cell in 0..cell_count {
+    invariant every done in 0..cell {
+      agrees(@grains[done], @heat.amounts[done] / per_degree, @carbon.amounts[done])
+    }
+
     heat = @heat.amounts[cell]
     @grains[cell] = @grains[cell].after(heat / per_degree, @carbon.amounts[cell])
     @films[cell] = film.after(@films[cell], heat, around[cell])
@@ -103,6 +125,11 @@ fn conduct(edit heat: Stock, around: Surroundings) {
 }
 
 fn seep(edit carbon: Stock, grains: [Grain], around: Surroundings) {
+  proved require grains.size == cell_count
+  claim every cell in 0..cell_count {
+    grains[cell] is :hot or carbon.amounts[cell] == old carbon.amounts[cell]
+  }
+
   for cell in shape.skin {
     medium = around[cell]
     if grains[cell] is :hot {

@@ -49,6 +49,7 @@ pub fn Stock.share(edit self, link: Link, rate: Rate) {
   spec a = old @amounts[link.first]
   spec b = old @amounts[link.second]
   claim @amounts[link.first] + @amounts[link.second] == a + b
+  claim (@amounts[link.first] - a).abs() == (a - b).abs() * rate / rate_scale
   claim if a >= b { a >= @amounts[link.first] >= @amounts[link.second] >= b }
   claim if a <= b { a <= @amounts[link.first] <= @amounts[link.second] <= b }
   claim every other in 0..cell_count {
@@ -66,6 +67,7 @@ pub fn Stock.share(edit self, link: Link, rate: Rate) {
 pub fn Stock.exchange(edit self, cell: Cell, medium: Medium, level: Amount, rate: Rate) {
   spec before = old @amounts[cell]
   claim min(before, level) <= @amounts[cell] <= max(before, level)
+  claim (@amounts[cell] - before).abs() == (level - before).abs() * rate / rate_scale
   claim @gained[Int(medium)] == old @gained[Int(medium)] + max(@amounts[cell] - before, 0)
   claim @lost[Int(medium)] == old @lost[Int(medium)] + max(before - @amounts[cell], 0)
   claim every other in 0..cell_count { other == cell or @amounts[other] == old @amounts[other] }
