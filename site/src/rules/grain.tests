@@ -20,3 +20,9 @@ test "a hard cell remembers its highest temperature, until red heat starts it af
   expect tempered == :hard(Hardened { carbon: 8000, slow_ticks: 10, temper: 260 })
   expect tempered.after(780, 8000) == :hot
 }
+
+test "a hard cell remembers the carbon that it set with, and only its latest quench" {
+  var grain = treated(8000, 900, 10).after(300, 8000).after(900, 5000)
+  grain = grain.after(401, 5500).after(400, 6000).after(151, 6500).after(20, 7000)
+  expect grain.after(100, 7500) == :hard(Hardened { carbon: 7000, slow_ticks: 1, temper: 150 })
+}

@@ -1,6 +1,10 @@
 // The rule of hardening, stated over a cell's whole life. A grain remembers very little, and these
 // proofs show that it remembers enough.
-import ./grain { Grain, critical, least_carbon, most_slow_ticks, sets_at, slow_above }
+import ./grain { Grain, Hardened, critical, least_carbon, most_slow_ticks, sets_at, slow_above }
+
+// The proofs below share these limits with the code, so here are the figures that the README gives.
+claim critical == 780 and slow_above == 400 and sets_at == 150 and least_carbon == 3500
+claim 2 * most_slow_ticks == 3 * grain.ticks_per_second
 
 // What one cell was like during one tick.
 pub data Reading { degrees: Int, carbon: Int }
@@ -42,6 +46,47 @@ pub proof fn hard_only_if_quenched(history: [Reading]) {
   }
 }
 
+// Whether a hard cell's memories are those of a quench that began at `heated` and set it at
+// `cooled`.
+spec fn remembers(steel: Hardened, history: [Reading], heated: Int, cooled: Int) -> Bool {
+  was_quenched(history, heated, cooled)
+    and is_between(history, heated + 1, cooled)
+    and steel.carbon == history[cooled].carbon
+    and steel.slow_ticks == slow_ticks(history[heated + 1..cooled])
+    and is_peak_since(steel.temper, history, cooled)
+}
+
+// Whether the cell was neither red hot nor cool enough to set, at each of these ticks.
+spec fn is_between(history: [Reading], from: Int, until: Int) -> Bool {
+  require 0 <= from and until <= history.size
+
+  every tick in from..until { sets_at < history[tick].degrees < critical }
+}
+
+// Whether this is the highest temperature from the tick `cooled` on, counting `sets_at` as one.
+spec fn is_peak_since(temper: Int, history: [Reading], cooled: Int) -> Bool {
+  require 0 <= cooled
+
+  sets_at <= temper < critical
+    and (every tick in cooled..history.size { history[tick].degrees <= temper })
+    and (temper == sets_at or any tick in cooled..history.size { history[tick].degrees == temper })
+}
+
+// A hard cell's hardness and toughness come from its latest quench, and the most heat it has had
+// since.
+pub proof fn remembers_its_quench(history: [Reading]) {
+  claim if grain_after(history) is :hard(steel) {
+    any cooled in 0..history.size {
+      any heated in 0..cooled { remembers(steel, history, heated, cooled) }
+    }
+  }
+
+  if history.size > 0 {
+    remembers_its_quench(history[..history.size - 1])
+    counts_slow_ticks(history[..history.size - 1])
+  }
+}
+
 // A grain that's cooling knows how many slow ticks it has had since it was last hot.
 proof fn counts_slow_ticks(history: [Reading]) {
   claim if grain_after(history) is :hot {
@@ -50,7 +95,9 @@ proof fn counts_slow_ticks(history: [Reading]) {
 
   claim if grain_after(history) is :cooling(ticks) {
     ticks <= most_slow_ticks and any heated in 0..history.size {
-      history[heated].degrees >= critical and slow_ticks(history[heated + 1..]) == ticks
+      history[heated].degrees >= critical
+        and slow_ticks(history[heated + 1..]) == ticks
+        and is_between(history, heated + 1, history.size)
     }
   }
 
