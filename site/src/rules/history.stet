@@ -9,7 +9,7 @@ claim 2 * most_slow_ticks == 3 * grain.ticks_per_second
 // What one cell was like during one tick.
 pub data Reading { degrees: Int, carbon: Int }
 
-spec fn grain_after(history: [Reading]) -> Grain {
+pub spec fn grain_after(history: [Reading]) -> Grain {
   last = history.last() else return :soft(:never_hot)
   grain_after(history[..history.size - 1]).after(last.degrees, last.carbon)
 }
@@ -48,7 +48,7 @@ pub proof fn hard_only_if_quenched(history: [Reading]) {
 
 // Whether a hard cell's memories are those of a quench that began at `heated` and set it at
 // `cooled`.
-spec fn remembers(steel: Hardened, history: [Reading], heated: Int, cooled: Int) -> Bool {
+pub spec fn remembers(steel: Hardened, history: [Reading], heated: Int, cooled: Int) -> Bool {
   was_quenched(history, heated, cooled)
     and is_between(history, heated + 1, cooled)
     and steel.carbon == history[cooled].carbon

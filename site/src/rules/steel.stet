@@ -1,6 +1,7 @@
 // The whole chisel, which moves on a tick at a time. No other module can change its cells.
 import ./film { Film }
 import ./grain { Grain, critical, sets_at }
+import ./history { Reading, grain_after }
 import ./medium { Medium }
 import ./shape { Cell, cell_count }
 import ./stock { Stock, per_degree }
@@ -17,17 +18,32 @@ const seep_rate = 210
 // The medium at each cell's place in the smithy.
 pub type Surroundings = List<Medium> where it.size == cell_count
 
+// `histories` has what each cell was like at every tick so far. Only proofs see it, so it costs
+// nothing.
 pub type Steel {
   pub readonly heat: Stock,
   pub readonly carbon: Stock,
   pub readonly grains: List<Grain>,
   pub readonly films: List<Film>,
   pub readonly ticks: Int = 0,
+  pub readonly histories: ProofOnly<List<List<Reading>>>,
 }
-  claim @grains.size == cell_count and @films.size == cell_count
+  claim @grains.size == cell_count and @films.size == cell_count and @histories.size == cell_count
   claim every cell in 0..cell_count {
     agrees(@grains[cell], @heat.amounts[cell] / per_degree, @carbon.amounts[cell])
   }
+  // Each grain is what its cell's whole history has made it.
+  claim every cell in 0..cell_count { @grains[cell] == grain_after(@histories[cell]) }
+  // Whatever changes the steel adds the truth to each history, and rewrites none of it.
+  claim every method {
+    every cell in 0..cell_count {
+      @histories[cell] == old @histories[cell] + [reading(@heat, @carbon, cell)]
+    }
+  }
+
+spec fn reading(heat: Stock, carbon: Stock, cell: Cell) -> Reading {
+  Reading { degrees: heat.amounts[cell] / per_degree, carbon: carbon.amounts[cell] }
+}
 
 // Whether a grain is true to its cell's present temperature and carbon.
 spec fn agrees(state: Grain, degrees: Int, carbon: Int) -> Bool {
@@ -41,12 +57,15 @@ spec fn agrees(state: Grain, degrees: Int, carbon: Int) -> Bool {
 
 pub fn Steel.new() -> Steel {
   claim every grain in result.grains { grain == :soft(:never_hot) }
+  claim every past in result.histories { past.size == 0 }
 
+  prove grain_after([]) == :soft(:never_hot)
   Steel {
     heat: Stock(Medium.air.degrees * per_degree),
     carbon: Stock(mild_carbon),
     grains: List.filled(cell_count, Grain.soft(:never_hot)),
     films: List.filled(cell_count, 0),
+    histories: proof_only(range_list(0, cell_count).map(_ => [])),
   }
 }
 
@@ -58,20 +77,9 @@ pub fn Steel.tick(edit self, around: Surroundings) {
   // The books are never balanced by rewriting what was there at the start.
   claim @heat.opening == old @heat.opening and @carbon.opening == old @carbon.opening
 
-  // Nothing is ever struck from the books, and a medium gets an entry only by touching the skin.
-  claim every medium: Medium {
-    only_grows(old @heat, @heat, medium) and only_grows(old @carbon, @carbon, medium)
-  }
-
-  claim every medium: Medium {
-    touches_skin(medium, around)
-      or (has_no_entry(old @heat, @heat, medium) and has_no_entry(old @carbon, @carbon, medium))
-  }
-
-  // Only charcoal ever adds carbon.
-  claim every medium: Medium {
-    medium == :charcoal or @carbon.gained[Int(medium)] == old @carbon.gained[Int(medium)]
-  }
+  claim is_fairly_booked(old @heat, @heat, around)
+  claim is_fairly_booked(old @carbon, @carbon, around)
+  claim only_charcoal_adds(old @carbon, @carbon)
 
   // Carbon neither enters nor leaves a cell that isn't red hot.
   claim every cell in 0..cell_count {
@@ -97,25 +105,41 @@ pub fn Steel.tick(edit self, around: Surroundings) {
     @grains[cell] = @grains[cell].after(heat / per_degree, @carbon.amounts[cell])
     @films[cell] = film.after(@films[cell], heat, around[cell])
   }
+
+  @histories = proof_only(
+    range_list(0, cell_count).map(cell => @histories[cell] + [reading(@heat, @carbon, cell)])
+  )
 }
 
-spec fn touches_skin(medium: Medium, around: [Medium]) -> Bool {
-  require around.size == cell_count
+// The rule of hardening holds of each cell of any chisel that the page could have.
+pub proof fn hard_cells_earned_it(chisel: Steel, cell: Cell) {
+  spec past = chisel.histories[cell]
+  claim if chisel.grains[cell] is :hard(hardened) {
+    any cooled in 0..past.size {
+      any heated in 0..cooled { history.remembers(hardened, past, heated, cooled) }
+    }
+  }
 
-  any cell in shape.skin { around[cell] == medium }
+  history.remembers_its_quench(past)
 }
 
-spec fn only_grows(before: Stock, after: Stock, medium: Medium) -> Bool {
-  after.gained[Int(medium)] >= before.gained[Int(medium)]
-    and after.lost[Int(medium)] >= before.lost[Int(medium)]
+// Nothing is ever struck from the books, and a medium gets an entry only by touching the skin.
+spec fn is_fairly_booked(before: Stock, after: Stock, around: Surroundings) -> Bool {
+  every k, medium in Medium.all {
+    (gain, loss) = (after.gained[k] - before.gained[k], after.lost[k] - before.lost[k])
+    gain >= 0
+      and loss >= 0
+      and (gain + loss == 0 or any cell in shape.skin { around[cell] == medium })
+  }
 }
 
-spec fn has_no_entry(before: Stock, after: Stock, medium: Medium) -> Bool {
-  after.gained[Int(medium)] == before.gained[Int(medium)]
-    and after.lost[Int(medium)] == before.lost[Int(medium)]
+spec fn only_charcoal_adds(before: Stock, after: Stock) -> Bool {
+  every k, medium in Medium.all { medium == :charcoal or after.gained[k] == before.gained[k] }
 }
 
 fn conduct(edit heat: Stock, around: Surroundings) {
+  claim is_fairly_booked(old heat, heat, around)
+
   for cell in shape.skin {
     medium = around[cell]
     heat.exchange(cell, medium, medium.degrees * per_degree, medium.heat_rate)
@@ -126,6 +150,7 @@ fn conduct(edit heat: Stock, around: Surroundings) {
 
 fn seep(edit carbon: Stock, grains: [Grain], around: Surroundings) {
   proved require grains.size == cell_count
+  claim is_fairly_booked(old carbon, carbon, around) and only_charcoal_adds(old carbon, carbon)
   claim every cell in 0..cell_count {
     grains[cell] is :hot or carbon.amounts[cell] == old carbon.amounts[cell]
   }
