@@ -14,7 +14,7 @@ pub const least_carbon = 3500
 pub type Softness = never_hot | too_slow | too_lean
 
 // `temper` is the highest temperature that the cell has had since it hardened.
-pub data Hardened { carbon: Int, slow_ticks: Int, temper: Int }
+pub data Hardened { carbon: Int, slow_ticks: Int, temper: Int } where sets_at <= temper < critical
 
 pub type Grain = soft(Softness) | hot | cooling(slow_ticks: Int) | hard(Hardened)
 

@@ -1,15 +1,21 @@
 // How hard and how tough a grain is. Hardness resists dents and is on the Vickers scale. Toughness
 // resists chips, and runs from 0 to 100.
-import ./grain { Grain, Hardened, sets_at }
+import ./grain { Grain, Hardened, least_carbon, sets_at }
 
 // Steel that hasn't hardened is never harder than this.
 pub const unhardened_limit = 260
+claim unhardened_limit == 260  // This is the figure that the README gives.
 
 // Tempering at this temperature undoes all of the hardening.
 const fully_tempered = 700
 
 pub fn hardness(grain: Grain, carbon: Int) -> Int {
   claim if result > unhardened_limit { grain is :hard(_) }
+
+  // Hardening does show, in steel that hasn't been tempered far past its last color.
+  claim if grain is :hard(steel) and steel.carbon >= least_carbon and steel.temper <= 600 {
+    result > unhardened_limit
+  }
 
   match grain {
     :hot => 30
