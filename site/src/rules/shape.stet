@@ -17,6 +17,8 @@ pub data Site { column: Int, row: Int }
 pub data Link { first: Cell, second: Cell } where first != second
 
 pub const sites: List<Site> = list_sites()
+claim sites.size == cell_count and every site in sites { 0 <= site.row < rows }
+
 pub const links: List<Link> = list_links(1, 0) + list_links(0, 1)
 
 // The cells that have a side open to whatever surrounds the chisel.

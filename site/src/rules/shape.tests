@@ -25,3 +25,10 @@ test "the skin is the cells that have fewer than four neighbors, each listed onc
     .filter(cell => links.count(link => link.first == cell or link.second == cell) < 4)
   expect skin == open
 }
+
+test "each row lists just its own cells" {
+  for row in 0..rows {
+    in_row = List.filled_by(cell_count, cell => Cell(cell)).filter(cell => sites[cell].row == row)
+    expect cells_in(row) == in_row
+  }
+}
