@@ -22,6 +22,19 @@ pub type Smithy {
   pub readonly marks: List<Mark>? = none,
   pub readonly steps_on_anvil: Int = 0,
 }
+  // Only time changes the steel, short of taking a new bar.
+  claim every method except [step, take_new_bar] { identical(@chisel, old @chisel) }
+
+// No cell shows an earlier color than it did, unless it's now on the wheel.
+pub spec fn keeps_colors(before: Smithy, after: Smithy) -> Bool {
+  every cell in 0..shape.cell_count {
+    after.polishes(cell) or Int(after.chisel.color(cell)) >= Int(before.chisel.color(cell))
+  }
+}
+
+spec fn Smithy.polishes(self, cell: Cell) -> Bool {
+  @tongs.station() == :wheel and station.is_on_wheel(@place_of(cell))
+}
 
 pub fn Smithy.new() -> Smithy { Smithy { chisel: Steel(), tongs: Tongs() } }
 
@@ -55,6 +68,10 @@ pub fn Smithy.is_flame_low(self) -> Bool {
 }
 
 pub fn Smithy.surroundings(self) -> Surroundings {
+  claim every cell in 0..shape.cell_count {
+    if result[cell] == :wheel { @polishes(cell) }
+  }
+
   if @is_flame_low() { return List.filled(shape.cell_count, Medium.air) }
   here = @tongs.station()
   List.filled_by(shape.cell_count, cell => here.medium_at(@place_of(cell)))
@@ -68,6 +85,11 @@ pub fn Smithy.boil(self) -> F32 {
 }
 
 pub fn Smithy.step(edit self) {
+  claim keeps_colors(old self, self)
+  claim every cell in 0..shape.cell_count {
+    @polishes(cell) or @chisel.films[cell] >= old @chisel.films[cell]
+  }
+
   @tongs.step(step_seconds)
   around = @surroundings()
   for _ in 0..ticks_per_second / steps_per_second { @chisel.tick(around) }

@@ -41,6 +41,10 @@ pub fn nearest(x: F32) -> Station {
 
 // What's at this place, for a chisel that's at this station or above it.
 pub fn Station.medium_at(self, at: Vec2) -> Medium {
+  // A station has only its own medium, and air.
+  claim result == :air or result.name == @name
+  claim if result == :wheel { is_on_wheel(at) }
+
   match self {
     :charcoal if at.y > fill_y => :charcoal
     :forge if at.y > fill_y => :forge
@@ -50,6 +54,10 @@ pub fn Station.medium_at(self, at: Vec2) -> Medium {
     :wheel if (at - vec2(@x, wheel_y)).length() < wheel_radius => :wheel
     else => :air
   }
+}
+
+pub spec fn is_on_wheel(at: Vec2) -> Bool {
+  (at - vec2(Station.wheel.x, wheel_y)).length() < wheel_radius
 }
 
 // The center of a cell, given where the middle of the chisel's head is.
