@@ -5,8 +5,17 @@ import ./panels/guide { Guide }
 import ./panels/inspector { Inspector, Verdict }
 import ./panels/notebook { Notebook }
 import ./panels/pictures { Room }
+import ./rules/steel { Steel }
 import ./session
-import ./shop/smithy { step_seconds }
+import ./shop/smithy { Smithy, step_seconds }
+import ./teaching/smith { Smith }
+
+// Whatever a handler or a task does, the steel changes only by a step, or by being put aside for a
+// new bar.
+claim never uses Steel.tick except [Smithy.step]
+claim never uses Smithy.step except [session.work]
+claim never uses Smithy.take_new_bar except [session.take_new_bar, Smith.begin]
+claim never uses Smith.begin except [session.watch, Smith.step]
 
 var has_gpu: Bool? = none
 

@@ -1,4 +1,5 @@
-// All that the page remembers, and the things that a person can do to it.
+// All that the page remembers, and the things that a person can do to it. Each function that a
+// handler calls claims what it does to the steel, apart from the two that take a new bar.
 import shading { Vec2, vec2 }
 import ./draw/lenses { Lens }
 import ./records { Diary }
@@ -36,25 +37,44 @@ pub live time = F32(@steps % steps_per_lap) * step_seconds
 task begin_first_lesson { watch(:straw) }
 
 pub fn step() {
+  // Colors never run backward, unless the smith has gone on to another lesson with another bar.
+  claim smithy.keeps_colors(old @shop.chisel, @shop) or @teacher?.lesson != old @teacher?.lesson
+  claim if old @is_paused { identical(@shop, old @shop) }
+
   @opened = min(@opened + step_seconds * 1.2, 1)
   if @is_paused { return }
   was_marked = @shop.marks is not none
-  go_on_with_lesson()
-  @shop.step()
-  @air.step(@shop)
-  @steps += 1
-  if @steps % (smithy.steps_per_second / records.entries_per_second) == 0 { write_up() }
+  work()
+  look_on()
 
   // The chisel is shown cut open for as long as it stands on the anvil.
   if @shop.was_just_struck() { look_through(:cut) }
   if was_marked and @shop.marks is none { look_through(:surface) }
 }
 
+fn work() {
+  claim smithy.keeps_colors(old @shop.chisel, @shop) or @teacher?.lesson != old @teacher?.lesson
+
+  go_on_with_lesson()
+  @shop.step()
+}
+
 // The smith changes the lens only between stages, so a watcher can choose another meanwhile.
 fn go_on_with_lesson() {
+  claim identical(@shop.chisel, old @shop.chisel) or @teacher?.lesson != old @teacher?.lesson
+
   before = @teacher?.stage().lens
   if edit @teacher is some(working) { working.step(edit @shop) }
   if @teacher?.stage().lens is some(after) and before != after { look_through(after) }
+}
+
+// The motes and the notebook follow the work, and have no effect on it.
+fn look_on() {
+  claim identical(@shop, old @shop) and identical(@teacher, old @teacher)
+
+  @air.step(@shop)
+  @steps += 1
+  if @steps % (smithy.steps_per_second / records.entries_per_second) == 0 { write_up() }
 }
 
 fn write_up() {
@@ -65,30 +85,48 @@ fn write_up() {
 }
 
 pub fn look_through(chosen: Lens) {
+  claim identical(@shop, old @shop) and identical(@teacher, old @teacher)
+
   if chosen != @lens { (@lens, @opened) = (chosen, 0) }
 }
 
-pub fn point_at(place: Vec2) { @probe = @shop.cell_at(place) else @probe }
+pub fn point_at(place: Vec2) {
+  claim identical(@shop, old @shop)
 
-pub fn toggle_pause() { @is_paused = not @is_paused }
+  @probe = @shop.cell_at(place) else @probe
+}
+
+pub fn toggle_pause() {
+  claim identical(@shop, old @shop)
+
+  @is_paused = not @is_paused
+}
 
 pub fn carry_to(stop: Station) {
+  claim identical(@shop.chisel, old @shop.chisel)
+
   take_tongs()
   @shop.carry_to(stop)
 }
 
 pub fn lift() {
+  claim identical(@shop.chisel, old @shop.chisel)
+
   take_tongs()
   @shop.lift()
 }
 
 // Brings the middle of the chisel to this place.
 pub fn drag_to(at: Vec2) {
+  claim identical(@shop.chisel, old @shop.chisel)
+
   take_tongs()
   @shop.tongs.reach_for(at - vec2(0, station.chisel_size.y / 2))
 }
 
 pub fn lower_by(distance: F32) {
+  claim identical(@shop.chisel, old @shop.chisel)
+
   take_tongs()
   @shop.tongs.reach_for(@shop.tongs.goal + vec2(0, distance))
 }
@@ -100,6 +138,8 @@ pub fn take_new_bar() {
 }
 
 pub fn choose(job: Job) {
+  claim identical(@shop.chisel, old @shop.chisel)
+
   take_tongs()
   @shop.choose(job)
 }

@@ -166,3 +166,14 @@ fn seep(edit carbon: Stock, grains: [Grain], around: Surroundings) {
     if grains[link.first] is :hot and grains[link.second] is :hot { carbon.share(link, seep_rate) }
   }
 }
+
+// This shows the prover that a Steel can exist, which a claim about the page's vars needs.
+pub spec fn some_steel() -> Steel {
+  Steel {
+    heat: stock.some_stock(),
+    carbon: stock.some_stock(),
+    grains: range_list(0, cell_count).map(_ => Grain.soft(:never_hot)),
+    films: range_list(0, cell_count).map(_ => 0),
+    histories: range_list(0, cell_count).map(_ => []),
+  }
+}

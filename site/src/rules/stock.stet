@@ -81,3 +81,14 @@ pub fn Stock.exchange(edit self, cell: Cell, medium: Medium, level: Amount, rate
   @amounts[cell] += flow
   if flow > 0 { @gained[Int(medium)] += flow } else { @lost[Int(medium)] -= flow }
 }
+
+// This shows the prover that a Stock can exist, which a claim about the page's vars needs.
+pub spec fn some_stock() -> Stock {
+  no_entries = range_list(0, Medium.all.size).map(_ => 0)
+  Stock {
+    amounts: range_list(0, cell_count).map(_ => 0),
+    opening: 0,
+    gained: no_entries,
+    lost: no_entries,
+  }
+}

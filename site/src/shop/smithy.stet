@@ -25,10 +25,13 @@ pub type Smithy {
   // Only time changes the steel, short of taking a new bar.
   claim every method except [step, take_new_bar] { identical(@chisel, old @chisel) }
 
-// No cell shows an earlier color than it did, unless it's now on the wheel.
-pub spec fn keeps_colors(before: Smithy, after: Smithy) -> Bool {
+// Whether each cell's film is as thick as it was, and its color as late, unless it's now on the
+// wheel.
+pub spec fn keeps_colors(before: Steel, after: Smithy) -> Bool {
   every cell in 0..shape.cell_count {
-    after.polishes(cell) or Int(after.chisel.color(cell)) >= Int(before.chisel.color(cell))
+    after.polishes(cell)
+      or (after.chisel.films[cell] >= before.films[cell]
+        and Int(after.chisel.color(cell)) >= Int(before.color(cell)))
   }
 }
 
@@ -85,10 +88,7 @@ pub fn Smithy.boil(self) -> F32 {
 }
 
 pub fn Smithy.step(edit self) {
-  claim keeps_colors(old self, self)
-  claim every cell in 0..shape.cell_count {
-    @polishes(cell) or @chisel.films[cell] >= old @chisel.films[cell]
-  }
+  claim keeps_colors(old @chisel, self)
 
   @tongs.step(step_seconds)
   around = @surroundings()

@@ -20,6 +20,9 @@ pub fn Smith.begin(lesson: Lesson, edit shop: Smithy) -> Smith {
 pub fn Smith.stage(self) -> Stage { @lesson.stages()[@stages_done] }
 
 pub fn Smith.step(edit self, edit shop: Smithy) {
+  // Within a lesson, the smith never touches the steel itself.
+  claim identical(shop.chisel, old shop.chisel) or @lesson != old @lesson
+
   match @stage().move {
     :into(stop) => shop.carry_to(stop)
     :dip(stop) => shop.tongs.reach_for(vec2(stop.x, fill_y + dip_depth - chisel_size.y))
