@@ -19,6 +19,7 @@ const head_shock = 20
 
 // The mark on each cell.
 pub fn strike(chisel: Steel, job: Job) -> List<Mark> {
+  claim never panics
   claim result.size == cell_count
   claim every cell in 0..cell_count {
     if result[cell] == :chip { chisel.grains[cell] is :hard(_) }
@@ -39,6 +40,7 @@ pub fn strike(chisel: Steel, job: Job) -> List<Mark> {
     result[edge] != :sound
   }
 
+  prove every cell in 0..cell_count { 0 <= shape.sites[cell].row < shape.rows }
   yields = List.filled_by(shape.rows, row => row_yields(chisel, row, job))
   List.filled_by(cell_count, cell => {
     row = shape.sites[cell].row
@@ -65,6 +67,8 @@ spec fn is_too_brittle(chisel: Steel, cell: Cell, job: Job) -> Bool {
 
 // Each row needs as much hardness in all as the two cells of the edge do.
 spec fn is_too_weak(chisel: Steel, row: Int, job: Job) -> Bool {
+  require 0 <= row < shape.rows
+
   shape.cells_in(row).sum(cell => hardness_at(chisel, cell)) < 2 * job.hardness
 }
 
@@ -77,6 +81,7 @@ pub fn hardness_at(chisel: Steel, cell: Cell) -> Int {
 // Every row carries the whole force of the blow, and its cells share that. So a hard skin holds up
 // a soft core, and the narrow rows near the edge give way first.
 fn row_yields(chisel: Steel, row: Int, job: Job) -> Bool {
+  require 0 <= row < shape.rows
   claim result == is_too_weak(chisel, row, job)
 
   shape.cells_in(row).sum(cell => hardness_at(chisel, cell))

@@ -46,6 +46,9 @@ pub fn nearest_cell(site: Site) -> Cell {
 }
 
 pub fn cells_in(row: Int) -> List<Cell> {
+  require 0 <= row < rows
+  claim never panics
+
   List.filled_by(width(row), k => Cell(row_starts[row] + k))
 }
 

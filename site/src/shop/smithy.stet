@@ -14,16 +14,30 @@ pub const step_seconds: F32 = 1.0 / F32(steps_per_second)
 // The hammer lands this long after the chisel is stood on the anvil.
 pub const steps_to_strike = 66
 
-// `marks` are those of the test blow, and last until the chisel leaves the anvil.
+// `marks` are those of the test blow, and last until the chisel leaves the anvil. `struck` is the
+// chisel as the hammer found it, which only proofs see.
 pub type Smithy {
   pub readonly chisel: Steel,
   pub tongs: Tongs,
   pub readonly job: Job = :granite,
   pub readonly marks: List<Mark>? = none,
   pub readonly steps_on_anvil: Int = 0,
+  pub readonly struck: ProofOnly<Steel?> = proof_only(none),
 }
+  // The marks are those of a blow on this same bar, for the job that's chosen now.
+  claim if @marks is some(marks) {
+    @struck is some(then) and is_same_bar(then, @chisel) and marks == blow.strike(then, @job)
+  }
   // Only time changes the steel, short of taking a new bar.
   claim every method except [step, take_new_bar] { identical(@chisel, old @chisel) }
+
+// Whether the later chisel is the earlier one, with only time gone by.
+pub spec fn is_same_bar(earlier: Steel, later: Steel) -> Bool {
+  every cell in 0..shape.cell_count {
+    (start, whole) = (earlier.histories[cell], later.histories[cell])
+    start.size <= whole.size and whole[..start.size] == start
+  }
+}
 
 // Whether each cell's film is as thick as it was, and its color as late, unless it's now on the
 // wheel.
@@ -90,6 +104,16 @@ pub fn Smithy.boil(self) -> F32 {
 pub fn Smithy.step(edit self) {
   claim keeps_colors(old @chisel, self)
 
+  // Marks come only as the hammer lands, from the steel as it is then, and only last on the anvil.
+  claim if not @tongs.is_on_anvil() { @marks is none }
+  claim if @was_just_struck() {
+    @marks == blow.strike(@chisel, @job)
+  } else {
+    @marks is none or @marks == old @marks
+  }
+
+  claim @job == old @job
+
   @tongs.step(step_seconds)
   around = @surroundings()
   for _ in 0..ticks_per_second / steps_per_second { @chisel.tick(around) }
@@ -103,5 +127,8 @@ fn Smithy.work_hammer(edit self) {
   }
 
   @steps_on_anvil += 1
-  if @was_just_struck() { @marks = blow.strike(@chisel, @job) }
+  if @was_just_struck() {
+    @marks = blow.strike(@chisel, @job)
+    @struck = proof_only(@chisel)
+  }
 }
