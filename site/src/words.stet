@@ -16,6 +16,8 @@ pub fn describe(state: Grain) -> Text {
 }
 
 pub fn verdict(marks: [Mark], job: Job) -> Text {
+  claim result.starts_with("It cuts") == every mark in marks { mark == :sound }
+
   chips = marks.count(mark => mark == :chip)
   dents = marks.count(mark => mark == :dent)
   match (chips, dents) {
@@ -34,6 +36,8 @@ expect verdict([:dent, :chip, :dent], :oak)
 
 // What a blow did and where, with the dents first. This is none if it left no mark.
 pub fn damage(marks: [Mark]) -> Text? {
+  claim (result is none) == every mark in marks { mark == :sound }
+
   match (parts_with(marks, :dent), parts_with(marks, :chip)) {
     (some(dented), some(chipped)) => "The {dented} dented, and the {chipped} chipped."
     (some(dented), none) => "The {dented} dented."

@@ -71,8 +71,45 @@ fn advise(shop: Smithy) -> Advice {
     shop.marks is some(marks) and every mark in marks { mark == :sound }
   }
 
+  // Its own heat may have changed it since, so it's praised only if a blow would leave no mark now.
+  claim if result == :praise { is_sound(shop.chisel, shop.job) }
+
+  // Such a chisel is praised, once it's cool, if its edge is hard enough.
+  claim if shop.marks is some(marks)
+      and (every mark in marks { mark == :sound })
+      and is_sound(shop.chisel, shop.job)
+      and has_cooled(shop.chisel)
+      and is_edge_hard_enough(shop) {
+    result == :praise
+  }
+
+  // A hot chisel is kept in its bath, and is never sent to the wheel or the anvil, or praised.
+  claim if is_edge_wet(shop) and not has_cooled(shop.chisel) { result is :keep_in(_) }
+  claim if result is :polish | :try_it | :try_again | :praise { has_cooled(shop.chisel) }
+
+  // The plunge is called only when it could harden the edge, and the core is red hot too.
+  claim if result == :plunge {
+    min(shop.chisel.degrees(edge), shop.chisel.degrees(core)) >= grain.critical
+      and shop.chisel.carbon.amounts[edge] >= grain.least_carbon
+  }
+
   // The quench is never called while the edge shows an earlier color than the job's.
   claim if result == :quench { Int(shop.chisel.color(edge)) >= Int(shop.job.temper) }
+
+  // Black counts as a later color. So the edge must also have had the heat of the job's color since
+  // it hardened, and not so much that it's too soft for the job.
+  claim if result == :quench {
+    is_edge_tempered_to(shop, shop.job.temper.from_degrees) and is_edge_hard_enough(shop)
+  }
+
+  // The call does come while such an edge is that hot, unless a blow would dent the chisel anyway.
+  claim if Int(shop.chisel.color(edge)) >= Int(shop.job.temper)
+      and shop.chisel.degrees(edge) >= heat_of_the_call(shop)
+      and is_edge_hard_enough(shop)
+      and not is_edge_wet(shop)
+      and not blow.strike(shop.chisel, shop.job).has(:dent) {
+    result == :quench
+  }
 
   around_edge = shop.tongs.station().medium_at(shop.place_of(edge))
   if around_edge is :oil | :water and not is_cool(shop.chisel) { return :keep_in(around_edge) }
@@ -89,6 +126,31 @@ fn advise(shop: Smithy) -> Advice {
     :cooling(_) => :hurry
     :hard(hardened) => temper(shop, hardened)
   }
+}
+
+spec fn is_sound(chisel: Steel, job: Job) -> Bool {
+  every mark in blow.strike(chisel, job) { mark == :sound }
+}
+
+spec fn has_cooled(chisel: Steel) -> Bool {
+  every cell in 0..shape.cell_count { chisel.degrees(cell) <= 150 }
+}
+
+spec fn is_edge_wet(shop: Smithy) -> Bool {
+  shop.tongs.station() is :oil | :water and shop.place_of(edge).y > station.fill_y
+}
+
+spec fn is_edge_hard_enough(shop: Smithy) -> Bool {
+  blow.hardness_at(shop.chisel, edge) >= shop.job.hardness
+}
+
+// An edge that's still at the wheel gets the call 10 degrees later.
+spec fn heat_of_the_call(shop: Smithy) -> Int {
+  shop.job.temper.from_degrees + (if shop.tongs.destination() == :wheel { 10 } else { 0 })
+}
+
+spec fn is_edge_tempered_to(shop: Smithy, degrees: Int) -> Bool {
+  shop.chisel.grains[edge] is :hard(hardened) and hardened.temper >= degrees
 }
 
 fn temper(shop: Smithy, hardened: Hardened) -> Advice {

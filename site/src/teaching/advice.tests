@@ -136,6 +136,18 @@ test "an edge that's still black gets the call by its heat" {
   expect anvil_says(shop) == "It cuts {shop.job.name} without a mark."
 }
 
+test "a black edge hears the call just as it reaches the color's heat" {
+  (job, degrees) = each((Job.granite, 205), (Job.iron, 265), (Job.oak, 290))
+  var shop = with_blade_dipped(job, 5)
+  shop.lift()
+  wait_until(
+    edit shop,
+    now => now.chisel.degrees(edge) >= degrees or next_step(now).ends_with("Quench it!"),
+  )
+  expect shop.chisel.color(edge) == :black and shop.chisel.degrees(edge) >= degrees
+  expect next_step(shop) == "That's the temper for {job.name}. Quench it!"
+}
+
 test "a color from before the edge hardened has to be polished off" {
   var shop = ready_to_plunge(:granite)
   shop.carry_to(:oil)
