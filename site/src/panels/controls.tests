@@ -1,0 +1,70 @@
+// Without a GPU no time passes in the smithy, so these tests see just what each control asks for.
+import test_tabs { BrowserTab, css, open_tab }
+
+with test_tabs
+
+// The labels of the buttons that are pressed in, among those of one group.
+fn pressed(tab: BrowserTab, group: Str) -> List<Text> {
+  tab.texts(css(`[aria-label="` + group + `"] [aria-pressed="true"]`))
+}
+
+fn stations(tab: BrowserTab) -> List<Text> { pressed(tab, "Carry the chisel to") }
+
+fn is_paused(tab: BrowserTab) -> Bool { tab.attribute("Pause", "aria-pressed") == "true" }
+
+test "each station has its own button and its own key" {
+  tab = open_tab("/")
+  expect stations(tab) == []
+  for k, label in ["Charcoal", "Forge", "Oil", "Water", "Flame", "Wheel", "Anvil"] {
+    tab.click(label)
+    expect stations(tab) == [label]
+    tab.click("Lift out")
+    expect stations(tab) == []
+    tab.press("{k + 1}")
+    expect stations(tab) == [label]
+    tab.press("l")
+    expect stations(tab) == []
+  }
+}
+
+test "S lowers the chisel a little, and W raises it as much" {
+  tab = open_tab("/")
+  tab.press("s")
+  expect stations(tab) == []
+  tab.press("s")
+  expect stations(tab) == ["Charcoal"]
+  tab.press("w")
+  expect stations(tab) == []
+}
+
+test "the button and the key both pause and go on, and leave the smith the tongs" {
+  tab = open_tab("/")
+  expect not is_paused(tab)
+  tab.press("p")
+  expect is_paused(tab)
+  tab.click("Pause")
+  expect not is_paused(tab)
+  expect pressed(tab, "Lessons") == ["Straw for granite"]
+}
+
+test "any order takes the tongs from the smith, and ends a pause" {
+  tab = open_tab("/")
+  for order in ["Oil", "Lift out", "New bar", "Oak", "3", "l", "w", "s", "n"] {
+    tab.click("No temper")
+    tab.click("Pause")
+    expect pressed(tab, "Lessons") == ["No temper"] and is_paused(tab)
+    if order.size == 1 { tab.press(order) } else { tab.click(order) }
+    expect pressed(tab, "Lessons") == [] and not is_paused(tab)
+    expect tab.texts(css(".speech")) == ["The blade needs carbon. Pack it in the charcoal."]
+  }
+}
+
+test "a lesson chooses its job, and a new bar keeps the job that was chosen" {
+  tab = open_tab("/")
+  expect pressed(tab, "Test it on") == ["Granite"]
+  tab.click("Purple for iron")
+  expect pressed(tab, "Test it on") == ["Iron"]
+  tab.click("Oak")
+  tab.click("New bar")
+  expect pressed(tab, "Test it on") == ["Oak"]
+}
