@@ -1,0 +1,150 @@
+// These tests do the same things on the page and to a smithy of their own, and compare the figures.
+import test_tabs { BrowserTab, css, role, wait }
+import ./rules/blow
+import ./rules/medium { Medium }
+import ./teaching/apprentice { spend }
+import ./viewer { cell_pixel, open_smithy }
+
+with test_tabs
+
+// The frames have begun, so each second from now on is a whole number of them.
+fn open_with_new_bar() -> BrowserTab {
+  tab = open_smithy()
+  wait(1s)
+  tab.click("New bar")
+  tab
+}
+
+fn cell_at(column: Int, row: Int) -> Cell { shape.nearest_cell(shape.Site { column, row }) }
+
+fn point_at_cell(tab: BrowserTab, column: Int, row: Int) {
+  (left, top) = cell_pixel(tab, column, row)
+  tab.point_at(css("#close-up"), left, top)
+}
+
+fn figures(tab: BrowserTab) -> List<Text> { tab.texts(css(".readout dd")) }
+
+fn figures_of(chisel: Steel, cell: Cell) -> List<Text> {
+  [
+    "{chisel.degrees(cell)} °C",
+    "{(F64(chisel.carbon.amounts[cell]) / 10_000.0).to_fixed(2)}%",
+    "{blow.hardness_at(chisel, cell)} HV",
+  ]
+}
+
+// The temperatures on one line of the chart, which runs from 1,100 degrees at the top down to 0.
+fn charted(tab: BrowserTab, line: Str) -> List<F64> {
+  points = tab.attribute(css("polyline.{line}"), "points") else panic("there's no line")
+  points.words().list().map(point => {
+    depth = point.cut(',').1?.to_float() else panic("{point} isn't a point")
+    1100.0 - depth * 11.0
+  })
+}
+
+fn lens_shown(tab: BrowserTab) -> List<Text> {
+  tab.texts(css(`.inspector [role="tab"][aria-selected="true"]`))
+}
+
+test "the figures, the chart and the ledger are those of the steel, after just as long" {
+  set_time_limit(8m)
+  tab = open_with_new_bar()
+  var model = Smithy()
+  for (stop, seconds) in [(Station.charcoal, 4), (Station.forge, 2), (Station.water, 2)] {
+    tab.click(stop.label)
+    wait(1s * seconds)
+    spend(edit model, seconds, stop)
+  }
+
+  tab.click("Pause")
+  wait(1s)
+  chisel = model.chisel
+  expect figures(tab) == figures_of(chisel, shape.edge)
+  for (column, row) in [(9, 5), (12, 50), (2, 30)] {
+    point_at_cell(tab, column, row)
+    expect figures(tab) == figures_of(chisel, cell_at(column, row))
+  }
+
+  // Pointing beside the blade keeps the last cell.
+  point_at_cell(tab, 0, 60)
+  expect figures(tab) == figures_of(chisel, cell_at(2, 30))
+
+  // The chart has the new bar, and then five points for each second.
+  for (line, cell) in [("probe", cell_at(2, 30)), ("core", shape.core)] {
+    curve = charted(tab, line)
+    expect curve.size == 1 + 5 * 8
+    expect (curve[0] - 20.0).abs() < 0.6
+    expect (curve[40] - F64(chisel.degrees(cell))).abs() < 0.6
+  }
+
+  tab.click(role(:tab, "Ledger"))
+  expect tab.texts(css("thead th")) == ["With", "Heat in", "Heat out", "Carbon in", "Carbon out"]
+  var ledger: List<Text> = ["New bar", "18,720,000", "0", "1,684,800", "0"]
+  for other in [Medium.air, :charcoal, :forge, :water] {
+    (heat, carbon, k) = (chisel.heat, chisel.carbon, Int(other))
+    ledger.push(other.label)
+    ledger.append(
+      [heat.gained[k], heat.lost[k], carbon.gained[k], carbon.lost[k]].map(
+        units => units.with_commas()
+      )
+    )
+  }
+
+  expect chisel.carbon.lost[Int(Medium.forge)] > 0
+  expect tab.texts(css("tbody :is(th, td)")) == ledger
+}
+
+test "another job keeps the chisel, and a new bar starts the steel, the lens and the chart afresh" {
+  set_time_limit(8m)
+  tab = open_with_new_bar()
+  tab.click("Forge")
+  wait(2s)
+  tab.click(role(:tab, "Heat"))
+  hot = figures(tab)
+  tab.click("Iron")
+  expect figures(tab) == hot and hot[0] != "20 °C"
+  expect lens_shown(tab) == ["Heat"]
+
+  if each(true, false) { tab.click("New bar") } else { tab.press("n") }
+  expect figures(tab) == ["20 °C", "0.18%", "142 HV"]
+  expect lens_shown(tab) == ["Surface"]
+  wait(1s)
+  expect charted(tab, "probe").map(degrees => degrees.round()) == List.filled(6, 20.0)
+}
+
+test "the chisel is cut open from the blow until it's lifted" {
+  set_time_limit(8m)
+  tab = open_with_new_bar()
+  tab.click("Anvil")
+  wait(2s)
+  expect lens_shown(tab) == ["Surface"] and tab.count(css(".verdict")) == 0
+  wait(1s)
+  expect lens_shown(tab) == ["Cut open"] and tab.count(css(".verdict")) == 1
+  tab.click("Lift out")
+  wait(250ms)
+  expect lens_shown(tab) == ["Surface"] and tab.count(css(".verdict")) == 0
+}
+
+test "a watcher can choose a lens, without taking the tongs" {
+  set_time_limit(8m)
+  tab = open_smithy()
+  tab.click(role(:tab, "Heat"))
+  wait(1s)
+  expect lens_shown(tab) == ["Heat"]
+  expect tab.texts(css(".speech")) == ["Here's a new chisel, of soft, mild steel."]
+}
+
+test "the forge waits while the tab is hidden" {
+  set_time_limit(8m)
+  tab = open_with_new_bar()
+  tab.click("Forge")
+  tab.hide()
+  wait(10s)
+  tab.show()
+  wait(250ms)
+
+  // There have been two frames since, and no frame makes up for more than a quarter of a second.
+  var model = Smithy()
+  model.carry_to(:forge)
+  for _ in 0..30 { model.step() }
+  expect figures(tab) == figures_of(model.chisel, shape.edge)
+}
