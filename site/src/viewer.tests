@@ -1,4 +1,5 @@
 // Steps and questions for the tests that open the page.
+import shading { Rgb }
 import test_tabs { BrowserTab, css, open_blank_tab, wait }
 
 // Software draws slowly, so the tab gets few frames, and draws only when a test looks.
@@ -27,10 +28,18 @@ pub fn room_pixel(tab: BrowserTab, x: F64, y: F64) -> (F64, F64) {
 
 pub type Hue = dark | gray | white | red | orange | yellow | green | blue | purple
 
-// What a person would call the color of a pixel.
 pub fn hue_at(tab: BrowserTab, canvas: Str, x: F64, y: F64) -> Hue {
   color = tab.color_at(css(canvas), x, y)
-  (r, g, b) = (color.r, color.g, color.b)
+  hue_of(color.r, color.g, color.b)
+}
+
+// The hue that a screen would show for a shader's color.
+pub fn hue_of_light(light: Rgb) -> Hue { hue_of(on_screen(light.r), on_screen(light.g), on_screen(light.b)) }
+
+fn on_screen(light: F32) -> Int { (F64(light).tanh().pow(1.0 / 2.2) * 255.0).to_int_clamped(0, 255) }
+
+// What a person would call the color of a pixel.
+fn hue_of(r: Int, g: Int, b: Int) -> Hue {
   (high, low) = (max(r, max(g, b)), min(r, min(g, b)))
   if high < 75 { return :dark }
   if (high - low) * 4 < high {

@@ -15,6 +15,16 @@ pub fn describe(state: Grain) -> Text {
   }
 }
 
+test describe {
+  :soft(:never_hot) => "Soft: it has never been hot enough."
+  :soft(:too_slow)  => "Soft: it cooled too slowly."
+  :soft(:too_lean)  => "Soft and tough: it had too little carbon."
+  :hot              => "Hot enough to take in carbon, or to quench."
+  :cooling(9)       => "Cooling, and it hasn't set yet."
+  :hard(grain.Hardened { carbon: 8000, slow_ticks: 9, temper: 150 }) => "Hard, and not tempered."
+  :hard(grain.Hardened { carbon: 8000, slow_ticks: 9, temper: 151 }) => "Hardened, then tempered at 151 °C."
+}
+
 pub fn verdict(marks: [Mark], job: Job) -> Text {
   claim result.starts_with("It cuts") == every mark in marks { mark == :sound }
 

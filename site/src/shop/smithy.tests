@@ -53,3 +53,9 @@ test "the anvil marks the chisel for the chosen job, until it's lifted" {
   shop.run_for(1)
   expect shop.marks is none
 }
+
+test "pointing at a cell finds that cell, and pointing beside the blade finds none" {
+  shop = Smithy()
+  for cell in 0..shape.cell_count { expect shop.cell_at(shop.place_of(cell)) == Cell(cell) }
+  expect shop.cell_at(shop.place_of(shape.edge) + vec2(1, 0)) is none
+}
