@@ -1,5 +1,5 @@
 import test_tabs { becomes_true, css, open_tab, role, wait }
-import ./viewer { cell_hue, cell_pixel, drag_to, look, open_smithy, room_hue }
+import ./viewer { cell_hue, cell_pixel, drag_to, hue_at, look, open_smithy, room_hue }
 
 with test_tabs
 
@@ -104,8 +104,18 @@ test "a new bar is marked as dented" {
   expect tab.texts(css(".speech"))
     == ["The blade dented. The blade needs carbon. Pack it in the charcoal."]
   expect tab.texts(css(".verdict")) == ["On oak, 60 cells would dent (yellow)."]
+  expect tab.count(css(".verdict.sound")) == 0
+  expect room_hue(tab, 188.0, 73.0) == :orange  // The block is of oak.
   expect tab.texts(css(".readout dd")) == ["20 °C", "0.18%", "142 HV"]
   expect (cell_hue(tab, 9, 48), cell_hue(tab, 9, 56)) == (:orange, :yellow)
+
+  // The ring goes to the cell that's pointed at, and is a little more than two cells wide.
+  (left, top) = cell_pixel(tab, 9, 20)
+  ring_left = left + (cell_pixel(tab, 10, 20).0 - left) * 1.1
+  expect hue_at(tab, "#close-up", ring_left, top) == :orange
+  tab.point_at(css("#close-up"), left, top)
+  look(tab)
+  expect hue_at(tab, "#close-up", ring_left, top) == :white
 }
 
 test "the smith's first lesson runs the colors down the blade, until someone takes the tongs" {
@@ -123,6 +133,7 @@ test "the smith's first lesson runs the colors down the blade, until someone tak
   tab.click("Anvil")
   wait(15s)
   expect tab.is_visible("It cuts granite without a mark.")
+  expect tab.count(css(".verdict.sound")) == 1
   expect tab.attribute("Straw for granite", "aria-pressed") == "false"
   tab.click("No charcoal")
   expect tab.has_text(css(".speech"), "skip the charcoal")
