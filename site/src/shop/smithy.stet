@@ -114,6 +114,9 @@ pub fn Smithy.step(edit self) {
 
   claim @job == old @job
 
+  // A second of steps is a second of ticks, which is what "cooled fast enough" is measured in.
+  claim (@chisel.ticks - old @chisel.ticks) * steps_per_second == ticks_per_second
+
   @tongs.step(step_seconds)
   around = @surroundings()
   for _ in 0..ticks_per_second / steps_per_second { @chisel.tick(around) }
