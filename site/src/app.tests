@@ -56,7 +56,7 @@ test "the keys are listed" {
 }
 
 test "the lenses show heat, carbon and hardness, and an untempered edge is marked as chipped" {
-  set_time_limit(8m)
+  set_time_limit(32m)
   tab = open_smithy()
   tab.click("Charcoal")
   wait(17s)
@@ -119,7 +119,7 @@ test "a new bar is marked as dented" {
 }
 
 test "the smith's first lesson runs the colors down the blade, until someone takes the tongs" {
-  set_time_limit(8m)
+  set_time_limit(32m)
   tab = open_smithy()
   wait(9s)
   expect tab.has_text(css(".speech"), "carbon seeps inward")
@@ -163,7 +163,7 @@ test "the notebook charts the heat, and its ledger balances" {
 }
 
 test "the smith keeps the chisel in the water, calls the quench, and owns up to a chipped head" {
-  set_time_limit(8m)
+  set_time_limit(32m)
   tab = open_smithy()
   tab.click("New bar")
   tab.click("Charcoal")

@@ -34,9 +34,13 @@ pub fn hue_at(tab: BrowserTab, canvas: Str, x: F64, y: F64) -> Hue {
 }
 
 // The hue that a screen would show for a shader's color.
-pub fn hue_of_light(light: Rgb) -> Hue { hue_of(on_screen(light.r), on_screen(light.g), on_screen(light.b)) }
+pub fn hue_of_light(light: Rgb) -> Hue {
+  hue_of(on_screen(light.r), on_screen(light.g), on_screen(light.b))
+}
 
-fn on_screen(light: F32) -> Int { (F64(light).tanh().pow(1.0 / 2.2) * 255.0).to_int_clamped(0, 255) }
+fn on_screen(light: F32) -> Int {
+  (F64(light).tanh().pow(1.0 / 2.2) * 255.0).to_int_clamped(0, 255)
+}
 
 // What a person would call the color of a pixel.
 fn hue_of(r: Int, g: Int, b: Int) -> Hue {
