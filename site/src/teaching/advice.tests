@@ -1,7 +1,8 @@
 import shading { vec2 }
 import ../shop/station { Station }
+import ../shop/tongs { carry_y }
 import ../words { verdict }
-import ./apprentice { Apprentice, Bath, spend, wait_until }
+import ./apprentice { Apprentice, Bath, drag, spend, wait_until }
 
 fn new_bar(job: Job) -> Smithy {
   var shop = Smithy()
@@ -116,6 +117,32 @@ test "the call gives the right color when the chisel is held higher in the flame
   hold_high(edit shop, :flame, each(1, 2))
   quench_at_the_call(edit shop)
   expect shop.chisel.color(edge) == shop.job.temper
+}
+
+fn polished(job: Job) -> Smithy {
+  var shop = ready_to_plunge(job)
+  spend(edit shop, 6, :water)
+  spend(edit shop, 3, :wheel)
+  shop
+}
+
+test "an edge that's dragged out of the flame at the call keeps its temper" {
+  var shop = polished(:granite)
+  shop.carry_to(:flame)
+  wait_until(edit shop, now => next_step(now).ends_with("Quench it!"))
+  drag(edit shop, vec2(Station.flame.x, carry_y), 20)
+  spend(edit shop, 5, :water)
+  strike(edit shop)
+  expect anvil_says(shop) == "It cuts granite without a mark."
+  expect shop.chisel.color(edge) == :straw
+}
+
+test "an edge that's lowered slowly through the flame isn't scorched" {
+  var shop = polished(:granite)
+  drag(edit shop, vec2(Station.wheel.x, carry_y), 30)
+  drag(edit shop, vec2(Station.flame.x, carry_y), 30)
+  drag(edit shop, vec2(Station.flame.x, Station.flame.lowest), 60)
+  expect next_step(shop) == "Warm the shank in the flame, until the edge turns straw."
 }
 
 test "the shank's own heat gets the call too, whether or not the chisel has left the wheel" {

@@ -1,4 +1,5 @@
 // An apprentice for the tests, who goes by the smith's words and never looks at the steel.
+import shading { Vec2 }
 import ../shop/smithy { Smithy, steps_per_second }
 import ../shop/station { Station }
 import ./advice { next_step }
@@ -52,6 +53,18 @@ fn Apprentice.station_named(self, words: Str) -> Station? {
 pub fn spend(edit shop: Smithy, seconds: Int, stop: Station) {
   shop.carry_to(stop)
   for _ in 0..seconds * steps_per_second { shop.step() }
+}
+
+// Moves the hand evenly to this place, as a drag does.
+pub fn drag(edit shop: Smithy, to: Vec2, steps: Int) {
+  for place in stroke(shop.tongs.goal, to, steps) {
+    shop.tongs.reach_for(place)
+    shop.step()
+  }
+}
+
+fn stroke(from: Vec2, to: Vec2, steps: Int) -> List<Vec2> {
+  List.filled_by(steps, k => from.mix(to, F32(k + 1) / F32(steps)))
 }
 
 pub fn wait_until(edit shop: Smithy, is_ready: fn(Smithy) -> Bool) {
