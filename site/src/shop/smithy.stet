@@ -89,6 +89,11 @@ pub fn Smithy.surroundings(self) -> Surroundings {
     if result[cell] == :wheel { @polishes(cell) }
   }
 
+  // However the chisel is held or moved, its last 16 rows get the flame's heat only from the shank.
+  claim every cell in 0..shape.cell_count {
+    if result[cell] == :flame { shape.sites[cell].row < shape.rows - 16 }
+  }
+
   if @is_flame_low() { return List.filled(shape.cell_count, Medium.air) }
   here = @tongs.station()
   List.filled_by(shape.cell_count, cell => here.medium_at(@place_of(cell)))

@@ -2,7 +2,7 @@ import shading { vec2 }
 import ../shop/station { Station }
 import ../shop/tongs { carry_y }
 import ../words { verdict }
-import ./apprentice { Apprentice, Bath, drag, spend, wait_until }
+import ./apprentice { Apprentice, Bath, Pace, drag, spend, wait_until }
 
 fn new_bar(job: Job) -> Smithy {
   var shop = Smithy()
@@ -72,9 +72,9 @@ test "a chisel that's lifted out too soon is sent back" {
   expect next_step(shop) == "The edge is hard, but the rest is still hot. Cool it in oil or water."
 }
 
-fn expect_promised_chisel(job: Job, pupil: Apprentice) {
+fn expect_promised_chisel(job: Job, pupil: Apprentice, pace: Pace? = none) {
   var shop = new_bar(job)
-  heard = pupil.follow(edit shop)
+  heard = pupil.follow(edit shop, pace: pace)
   expect anvil_says(shop) == "It cuts {shop.job.name} without a mark."
   expect heard.any(words => words.ends_with("the edge turns {shop.chisel.color(edge).name}."))
 }
@@ -91,6 +91,10 @@ test "every job comes out right, in either bath, at once or a second late" {
 
 test "a new bar comes out right, however the delays vary" (job: Job, pupil: Apprentice) {
   expect_promised_chisel(job, pupil)
+}
+
+test "a new bar comes out right, however fast it's dragged" (job: Job, bath: Bath, pace: Pace) {
+  expect_promised_chisel(job, Apprentice(bath, 0), pace: pace)
 }
 
 // Chooses the station, and then presses W this many times.

@@ -1,7 +1,8 @@
 // An apprentice for the tests, who goes by the smith's words and never looks at the steel.
-import shading { Vec2 }
+import shading { Vec2, vec2 }
 import ../shop/smithy { Smithy, steps_per_second }
 import ../shop/station { Station }
+import ../shop/tongs { carry_y }
 import ./advice { next_step }
 
 pub table Bath | stop: Station {
@@ -19,9 +20,13 @@ pub fn Apprentice.new(bath: Bath, delay: Delay) -> Apprentice {
   Apprentice { plunges_in: bath, quenches_in: bath, delays: [delay; 6] }
 }
 
-// Does as the smith says until it says that the chisel held, and returns all that it said.
-pub fn Apprentice.follow(self, edit shop: Smithy) -> List<Text> {
-  var heard = List<Text>(), errands = List<(Int, Station)>(), done = 0
+// A drag goes up, across and down, and takes this many steps for each. So it's over in a second.
+pub type Pace = Int where 1 <= it <= steps_per_second / 3
+
+// Does as the smith says until it says that the chisel held, and returns all that it said. With a
+// pace, the apprentice drags the chisel, and otherwise uses the stations' buttons.
+pub fn Apprentice.follow(self, edit shop: Smithy, pace: Pace? = none) -> List<Text> {
+  var heard = List<Text>(), errands = List<(Int, Station)>(), done = 0, ahead = List<Vec2>()
   for now in 0..120 * steps_per_second {
     words = next_step(shop)
     if heard.last() != words {
@@ -33,10 +38,16 @@ pub fn Apprentice.follow(self, edit shop: Smithy) -> List<Text> {
     }
 
     while errands.get(done) is some((due, stop)) and due <= now {
-      shop.carry_to(stop)
+      if pace is some(steps) {
+        ahead = route(shop.tongs.goal, stop, steps).reversed()
+      } else {
+        shop.carry_to(stop)
+      }
+
       done += 1
     }
 
+    if ahead.pop() is some(place) { shop.tongs.reach_for(place) }
     shop.step()
   }
 
@@ -61,6 +72,12 @@ pub fn drag(edit shop: Smithy, to: Vec2, steps: Int) {
     shop.tongs.reach_for(place)
     shop.step()
   }
+}
+
+fn route(from: Vec2, stop: Station, pace: Pace) -> List<Vec2> {
+  (raised, above, lowered) = (vec2(from.x, carry_y), vec2(stop.x, carry_y), vec2(stop.x, stop.lowest))
+  if from == lowered { return [] }
+  stroke(from, raised, pace) + stroke(raised, above, pace) + stroke(above, lowered, pace)
 }
 
 fn stroke(from: Vec2, to: Vec2, steps: Int) -> List<Vec2> {
