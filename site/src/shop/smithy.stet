@@ -14,6 +14,9 @@ pub const step_seconds: F32 = 1.0 / F32(steps_per_second)
 // The hammer lands this long after the chisel is stood on the anvil.
 pub const steps_to_strike = 66
 
+// With the flame on any of this many rows, the edge heats too fast for its color to keep up.
+const tip_rows = 16
+
 // `marks` are those of the test blow, and last until the chisel leaves the anvil. `struck` is the
 // chisel as the hammer found it, which only proofs see.
 pub type Smithy {
@@ -79,9 +82,18 @@ pub fn Smithy.cell_at(self, place: Vec2) -> Cell? {
 
 pub fn Smithy.was_just_struck(self) -> Bool { @steps_on_anvil == steps_to_strike }
 
-// The flame is turned down while the chisel is swung through it, or it would scorch the thin edge.
+// The flame is turned down while the chisel is swung, and while it would scorch the thin tip.
 pub fn Smithy.is_flame_low(self) -> Bool {
-  @tongs.station() == :flame and (@tongs.goal - @tongs.at).length() > 6
+  @tongs.station() == :flame and ((@tongs.goal - @tongs.at).length() > 6 or @is_tip_in_flame())
+}
+
+fn Smithy.is_tip_in_flame(self) -> Bool {
+  for cell in 0..shape.cell_count {
+    is_tip = shape.sites[cell].row >= shape.rows - tip_rows
+    if is_tip and Station.flame.medium_at(@place_of(cell)) == :flame { return true }
+  }
+
+  false
 }
 
 pub fn Smithy.surroundings(self) -> Surroundings {

@@ -149,6 +149,16 @@ test "an edge that's lowered slowly through the flame isn't scorched" {
   expect next_step(shop) == "Warm the shank in the flame, until the edge turns straw."
 }
 
+test "a tip that's held in the flame stays cold, until the shank is lowered into it" {
+  var shop = polished(:granite)
+  hold_high(edit shop, :flame, each(3, 4, 5, 6))
+  for _ in 0..5 * smithy.steps_per_second { shop.step() }
+  expect shop.is_flame_low() and shop.chisel.degrees(edge) < 30
+  shop.carry_to(:flame)
+  quench_at_the_call(edit shop)
+  expect shop.chisel.color(edge) == :straw
+}
+
 test "the shank's own heat gets the call too, whether or not the chisel has left the wheel" {
   var shop = with_blade_dipped(Job.all[each(0..3)], each(4, 5))
   spend(edit shop, 2, :wheel)
