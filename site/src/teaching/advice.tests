@@ -169,6 +169,26 @@ test "the shank's own heat gets the call too, whether or not the chisel has left
   expect anvil_says(shop) == "It cuts {shop.job.name} without a mark."
 }
 
+test "an edge that's held against the wheel gets the call too" {
+  var shop = with_blade_dipped(:granite, 5)
+  hold_high(edit shop, :wheel, 3)
+  wait_until(edit shop, now => now.chisel.degrees(edge) >= 215)
+  expect shop.surroundings()[edge] == :wheel
+  expect next_step(shop) == "That's the temper for granite. Quench it!"
+}
+
+test "an apprentice who obeys the call at the wheel isn't sent to the flame on the way out" {
+  var shop = with_blade_dipped(:granite, 5)
+  shop.carry_to(:wheel)
+  wait_until(edit shop, now => next_step(now).ends_with("Quench it!"))
+  expect Apprentice(:water, 20).follow(edit shop) == [
+    "That's the temper for granite. Quench it!",
+    "Keep it in the water, until it's cool right through.",
+    "The edge is right for granite. Try it on the anvil.",
+    "The edge held. Test it on something else, or take a new bar.",
+  ]
+}
+
 test "an edge that's still black gets the call by its heat" {
   var shop = with_blade_dipped(Job.all[each(0..3)], 5)
   shop.lift()
