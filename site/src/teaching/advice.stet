@@ -103,13 +103,17 @@ fn advise(shop: Smithy) -> Advice {
   }
 
   // The call does come while such an edge is that hot, unless a blow would dent the chisel anyway.
-  claim if Int(shop.chisel.color(edge)) >= Int(shop.job.temper)
+  claim if (Int(shop.chisel.color(edge)) >= Int(shop.job.temper) or is_edge_past_its_heat(shop))
       and shop.chisel.degrees(edge) >= heat_of_the_call(shop)
       and is_edge_hard_enough(shop)
       and not is_edge_wet(shop)
       and not blow.strike(shop.chisel, shop.job).has(:dent) {
     result == :quench
   }
+
+  // An edge that's past its color's heat is never sent for more, whatever the wheel has left of its
+  // color.
+  claim if is_edge_past_its_heat(shop) { result is not (:warm_to_color | :warm_again) }
 
   around_edge = shop.tongs.station().medium_at(shop.place_of(edge))
   if around_edge is :oil | :water and not is_cool(shop.chisel) { return :keep_in(around_edge) }
@@ -147,6 +151,10 @@ spec fn is_edge_hard_enough(shop: Smithy) -> Bool {
 // An edge that's still at the wheel gets the call 10 degrees later.
 spec fn heat_of_the_call(shop: Smithy) -> Int {
   shop.job.temper.from_degrees + (if shop.tongs.destination() == :wheel { 10 } else { 0 })
+}
+
+spec fn is_edge_past_its_heat(shop: Smithy) -> Bool {
+  shop.chisel.degrees(edge) >= shop.job.temper.from_degrees + 10
 }
 
 spec fn is_edge_tempered_to(shop: Smithy, degrees: Int) -> Bool {

@@ -75,7 +75,8 @@ pub fn drag(edit shop: Smithy, to: Vec2, steps: Int) {
 }
 
 fn route(from: Vec2, stop: Station, pace: Pace) -> List<Vec2> {
-  (raised, above, lowered) = (vec2(from.x, carry_y), vec2(stop.x, carry_y), vec2(stop.x, stop.lowest))
+  (raised, above, lowered) =
+    (vec2(from.x, carry_y), vec2(stop.x, carry_y), vec2(stop.x, stop.lowest))
   if from == lowered { return [] }
   stroke(from, raised, pace) + stroke(raised, above, pace) + stroke(above, lowered, pace)
 }
