@@ -93,8 +93,8 @@ fn advise(shop: Smithy) -> Advice {
       and shop.chisel.carbon.amounts[edge] >= grain.least_carbon
   }
 
-  // The quench is never called while the edge shows an earlier color than the job's.
-  claim if result == :quench { Int(shop.chisel.color(edge)) >= Int(shop.job.temper) }
+  // The quench is called only when the edge shows the job's color, or is so hot that it will.
+  claim if result == :quench { has_color_or_will(shop) }
 
   // Black counts as a later color. So the edge must also have had the heat of the job's color since
   // it hardened, and not so much that it's too soft for the job.
@@ -103,7 +103,7 @@ fn advise(shop: Smithy) -> Advice {
   }
 
   // The call does come while such an edge is that hot, unless a blow would dent the chisel anyway.
-  claim if (Int(shop.chisel.color(edge)) >= Int(shop.job.temper) or is_edge_past_its_heat(shop))
+  claim if has_color_or_will(shop)
       and shop.chisel.degrees(edge) >= heat_of_the_call(shop)
       and is_edge_hard_enough(shop)
       and not is_edge_wet(shop)
@@ -157,6 +157,10 @@ spec fn is_edge_past_its_heat(shop: Smithy) -> Bool {
   shop.chisel.degrees(edge) >= shop.job.temper.from_degrees + 10
 }
 
+spec fn has_color_or_will(shop: Smithy) -> Bool {
+  Int(shop.chisel.color(edge)) >= Int(shop.job.temper) or is_edge_past_its_heat(shop)
+}
+
 spec fn is_edge_tempered_to(shop: Smithy, degrees: Int) -> Bool {
   shop.chisel.grains[edge] is :hard(hardened) and hardened.temper >= degrees
 }
@@ -190,8 +194,10 @@ fn is_too_soft(shop: Smithy, foreseen: [Mark]) -> Bool {
 }
 
 // Whether the edge has got as far as the job's color, and has had that color's heat since it set.
+// With heat to spare, it counts as there even while the wheel keeps it bright.
 fn has_its_color(shop: Smithy, hardened: Hardened) -> Bool {
   wanted = shop.job.temper
+  if shop.chisel.degrees(edge) >= wanted.from_degrees + regrowth_degrees { return true }
   extra = if shop.tongs.destination() == :wheel { regrowth_degrees } else { 0 }
   Int(shop.chisel.color(edge)) >= Int(wanted) and hardened.temper >= wanted.from_degrees + extra
 }

@@ -189,6 +189,16 @@ test "an apprentice who obeys the call at the wheel isn't sent to the flame on t
   ]
 }
 
+test "the color comes back after the call, at any height on the wheel" {
+  var shop = with_blade_dipped(Job.all[each(0..3)], 5)
+  spend(edit shop, 2, :wheel)
+  hold_high(edit shop, :wheel, each(1..=7))
+  quench_at_the_call(edit shop)
+  strike(edit shop)
+  expect shop.chisel.color(edge) == shop.job.temper
+  expect anvil_says(shop) == "It cuts {shop.job.name} without a mark."
+}
+
 test "an edge that's still black gets the call by its heat" {
   var shop = with_blade_dipped(Job.all[each(0..3)], 5)
   shop.lift()
