@@ -124,6 +124,28 @@ test "the chisel is cut open from the blow until it's lifted" {
   expect lens_shown(tab) == ["Surface"] and tab.count(css(".verdict")) == 0
 }
 
+test "the anvil stops saying that a chisel cuts, once its own heat has spoiled it" {
+  set_time_limit(16m)
+  tab = open_with_new_bar()
+  tab.click("Charcoal")
+  wait(13s)
+  tab.click("Water")
+  for _ in 0..5 { tab.press("w") }
+  wait(5s)
+  tab.click("Anvil")
+
+  // The shank is still hot. Choosing iron gets another blow, as the edge runs through its temper.
+  wait(7.75s)
+  tab.click("Iron")
+  wait(1.5s)
+  expect tab.texts(css(".verdict.sound")) == ["It cuts iron without a mark."]
+  wait(4s)
+  expect tab.has_text(css(".speech"), "It's too soft for iron.")
+  expect tab.texts(css(".verdict"))
+    == ["The blow left no mark, but its own heat has spoiled it since."]
+  expect tab.count(css(".verdict.sound")) == 0
+}
+
 test "a watcher can choose a lens, without taking the tongs" {
   set_time_limit(8m)
   tab = open_smithy()
