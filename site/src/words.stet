@@ -2,6 +2,7 @@
 import ./rules/blow { Job, Mark }
 import ./rules/grain { Grain }
 import ./rules/shape
+import ./rules/steel { Steel }
 
 pub fn describe(state: Grain) -> Text {
   match state {
@@ -43,6 +44,19 @@ expect verdict([:chip, :sound], :iron) == "On iron, 1 cell would chip (red)."
 
 expect verdict([:dent, :chip, :dent], :oak)
   == "On oak, 1 would chip (red) and 2 would dent (yellow)."
+
+pub data Banner { text: Text, is_pass: Bool }
+
+// What the anvil says of a chisel that got these marks, and may have changed since.
+pub fn banner(marks: [Mark], chisel: Steel, job: Job) -> Banner {
+  // It passes just the chisel that the blow left unmarked, and that another would leave unmarked.
+  claim result.is_pass
+    == ((every mark in marks { mark == :sound })
+      and (every mark in blow.strike(chisel, job) { mark == :sound }))
+  claim result.text.starts_with("It cuts") == result.is_pass
+
+  Banner { text: verdict(marks, job), is_pass: marks.all(mark => mark == :sound) }
+}
 
 // What a blow did and where, with the dents first. This is none if it left no mark.
 pub fn damage(marks: [Mark]) -> Text? {

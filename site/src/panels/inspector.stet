@@ -54,9 +54,8 @@ view Readout() {
 pub view Verdict() {
   <div role="status">
     if session.shop.marks is some(marks) {
-      <p class="verdict" class.sound={marks.all(mark => mark == :sound)}>
-        {words.verdict(marks, session.shop.job)}
-      </p>
+      banner = words.banner(marks, session.shop.chisel, session.shop.job)
+      <p class="verdict" class.sound={banner.is_pass}>{banner.text}</p>
     }
   </div>
 }
