@@ -55,7 +55,14 @@ pub fn banner(marks: [Mark], chisel: Steel, job: Job) -> Banner {
       and (every mark in blow.strike(chisel, job) { mark == :sound }))
   claim result.text.starts_with("It cuts") == result.is_pass
 
-  Banner { text: verdict(marks, job), is_pass: marks.all(mark => mark == :sound) }
+  was_sound = marks.all(mark => mark == :sound)
+  is_sound = blow.strike(chisel, job).all(mark => mark == :sound)
+  text = match (was_sound, is_sound) {
+    (true, false) => "The blow left no mark, but its own heat has spoiled it since."
+    else => verdict(marks, job)
+  }
+
+  Banner { text, is_pass: was_sound and is_sound }
 }
 
 // What a blow did and where, with the dents first. This is none if it left no mark.
