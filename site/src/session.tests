@@ -111,6 +111,31 @@ test "another job keeps the chisel, and a new bar starts the steel, the lens and
   expect charted(tab, "probe").map(degrees => degrees.round()) == List.filled(6, 20.0)
 }
 
+fn balance_of(chisel: Steel) -> List<Text> {
+  (heat, carbon) = (chisel.heat.total().with_commas(), chisel.carbon.total().with_commas())
+  ["The chisel holds {heat} units of heat and {carbon} of carbon."]
+}
+
+test "a paused ledger is that of the chisel as it stands, even just after a new bar" {
+  set_time_limit(8m)
+  tab = open_with_new_bar()
+  tab.click(role(:tab, "Ledger"))
+  tab.click("Forge")
+  wait(1.75s)
+  var model = Smithy()
+  model.carry_to(:forge)
+  for _ in 0..105 { model.step() }
+  if each(false, true) {
+    tab.click("New bar")
+    model = Smithy()
+  }
+
+  tab.click("Pause")
+  wait(1s)
+  expect figures(tab) == figures_of(model.chisel, shape.edge)
+  expect tab.texts(css(".balance")) == balance_of(model.chisel)
+}
+
 test "the chisel is cut open from the blow until it's lifted" {
   set_time_limit(8m)
   tab = open_with_new_bar()
