@@ -4,6 +4,7 @@ import shading { Vec2, vec2 }
 import ./draw/lenses { Lens }
 import ./records { Diary }
 import ./rules/blow { Job }
+import ./rules/grain
 import ./rules/shape { Cell }
 import ./rules/steel { Steel }
 import ./shop/motes { Motes }
@@ -31,6 +32,13 @@ pub var probe: Cell = shape.edge
 // The notebook is written up a few times a second, and `noted` is the chisel as it was then.
 pub var diary = Diary()
 pub var noted = Steel()
+
+// The ledger is of this bar, and at most a fifth of a second old. In a pause, it's up to date.
+tested claim 0 <= (@shop.chisel.ticks - @noted.ticks) * 5 <= grain.ticks_per_second
+
+tested claim if @is_paused {
+  @noted.heat == @shop.chisel.heat and @noted.carbon == @shop.chisel.carbon
+}
 
 pub live time = F32(@steps % steps_per_lap) * step_seconds
 
