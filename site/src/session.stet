@@ -29,7 +29,8 @@ pub var lens = Lens.surface
 pub var opened: F32 = 1
 pub var probe: Cell = shape.edge
 
-// The notebook is written up a few times a second, and `noted` is the chisel as it was then.
+// The notebook is written up a few times a second. `noted` is the chisel as it was then, or at the
+// latest pause.
 pub var diary = Diary()
 pub var noted = Steel()
 
@@ -71,8 +72,9 @@ fn work() {
 fn go_on_with_lesson() {
   claim identical(@shop.chisel, old @shop.chisel) or @teacher?.lesson != old @teacher?.lesson
 
-  before = @teacher?.stage().lens
+  (lesson, before) = (@teacher?.lesson, @teacher?.stage().lens)
   if edit @teacher is some(working) { working.step(edit @shop) }
+  if @teacher?.lesson != lesson { turn_page() }
   if @teacher?.stage().lens is some(after) and before != after { look_through(after) }
 }
 
@@ -86,11 +88,12 @@ fn look_on() {
 }
 
 fn write_up() {
-  // A chisel that's younger than the last one noted is a new bar, which gets a fresh page.
-  if @shop.chisel.ticks <= @noted.ticks { @diary = Diary() }
   @diary.note(@shop.chisel)
   @noted = @shop.chisel
 }
+
+// Each new bar gets a fresh page of the notebook.
+fn turn_page() { (@diary, @noted) = (Diary(), @shop.chisel) }
 
 pub fn look_through(chosen: Lens) {
   claim identical(@shop, old @shop) and identical(@teacher, old @teacher)
@@ -108,6 +111,7 @@ pub fn toggle_pause() {
   claim identical(@shop, old @shop)
 
   @is_paused = not @is_paused
+  @noted = @shop.chisel
 }
 
 pub fn carry_to(stop: Station) {
@@ -142,6 +146,7 @@ pub fn lower_by(distance: F32) {
 pub fn take_new_bar() {
   take_tongs()
   @shop.take_new_bar()
+  turn_page()
   look_through(:surface)
 }
 

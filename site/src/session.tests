@@ -136,6 +136,17 @@ test "a paused ledger is that of the chisel as it stands, even just after a new 
   expect tab.texts(css(".balance")) == balance_of(model.chisel)
 }
 
+test "the smith's next lesson starts the chart afresh" {
+  set_time_limit(16m)
+  tab = open_smithy()
+  tab.click("No charcoal")
+  wait(23s)
+  expect charted(tab, "core").any(degrees => degrees > 780.0)
+  wait(2s)
+  expect tab.attribute("Straw for granite", "aria-pressed") == "true"
+  expect charted(tab, "core").all(degrees => degrees.round() == 20.0)
+}
+
 test "the chisel is cut open from the blow until it's lifted" {
   set_time_limit(8m)
   tab = open_with_new_bar()
