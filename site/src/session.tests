@@ -160,6 +160,19 @@ test "the chisel is cut open from the blow until it's lifted" {
   expect lens_shown(tab) == ["Surface"] and tab.count(css(".verdict")) == 0
 }
 
+test "a chisel that's lifted before its second blow isn't left cut open" {
+  set_time_limit(8m)
+  tab = open_with_new_bar()
+  tab.click("Anvil")
+  wait(3s)
+  tab.click("Oak")
+  wait(500ms)
+  expect lens_shown(tab) == ["Cut open"]
+  tab.click("Charcoal")
+  wait(500ms)
+  expect lens_shown(tab) == ["Surface"]
+}
+
 test "the anvil stops saying that a chisel cuts, once its own heat has spoiled it" {
   set_time_limit(16m)
   tab = open_with_new_bar()
