@@ -50,6 +50,9 @@ pub fn step() {
   claim smithy.keeps_colors(old @shop.chisel, @shop) or @teacher?.lesson != old @teacher?.lesson
   claim if old @is_paused { identical(@shop, old @shop) }
 
+  // No chisel leaves the anvil cut open.
+  claim if (old @shop).tongs.is_on_anvil() and not @shop.tongs.is_on_anvil() { @lens != :cut }
+
   @opened = min(@opened + step_seconds * 1.2, 1)
   if @is_paused { return }
   was_marked = @shop.marks is not none
