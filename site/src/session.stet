@@ -55,13 +55,13 @@ pub fn step() {
 
   @opened = min(@opened + step_seconds * 1.2, 1)
   if @is_paused { return }
-  was_marked = @shop.marks is not none
+  was_on_anvil = @shop.tongs.is_on_anvil()
   work()
   look_on()
 
   // The chisel is shown cut open for as long as it stands on the anvil.
   if @shop.was_just_struck() { look_through(:cut) }
-  if was_marked and @shop.marks is none { look_through(:surface) }
+  if @lens == :cut and was_on_anvil and not @shop.tongs.is_on_anvil() { look_through(:surface) }
 }
 
 fn work() {
@@ -99,6 +99,7 @@ fn write_up() {
 fn turn_page() { (@diary, @noted) = (Diary(), @shop.chisel) }
 
 pub fn look_through(chosen: Lens) {
+  claim @lens == chosen
   claim identical(@shop, old @shop) and identical(@teacher, old @teacher)
 
   if chosen != @lens { (@lens, @opened) = (chosen, 0) }
