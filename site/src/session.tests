@@ -111,6 +111,23 @@ test "another job keeps the chisel, and a new bar starts the steel, the lens and
   expect charted(tab, "probe").map(degrees => degrees.round()) == List.filled(6, 20.0)
 }
 
+test "a cell that had too little carbon doesn't read as having enough" {
+  set_time_limit(16m)
+  tab = open_with_new_bar()
+  var model = Smithy()
+  for (stop, seconds) in [(Station.charcoal, 12), (Station.water, 3)] {
+    tab.click(stop.label)
+    wait(1s * seconds)
+    spend(edit model, seconds, stop)
+  }
+
+  cell = model.chisel.carbon.amounts.find_where(carbon => 3460 <= carbon < 3500)
+    else panic("no cell is just short")
+  point_at_cell(tab, shape.sites[cell].column, shape.sites[cell].row)
+  expect tab.is_visible("Soft and tough: it had too little carbon.")
+  expect figures(tab)[1] == "0.34%"
+}
+
 fn balance_of(chisel: Steel) -> List<Text> {
   (heat, carbon) = (chisel.heat.total().with_commas(), chisel.carbon.total().with_commas())
   ["The chisel holds {heat} units of heat and {carbon} of carbon."]
