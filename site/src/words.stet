@@ -26,6 +26,15 @@ test describe {
   :hard(grain.Hardened { carbon: 8000, slow_ticks: 9, temper: 151 }) => "Hardened, then tempered at 151 °C."
 }
 
+pub fn percent(carbon: Int) -> Text { "{(F64(carbon) / 10_000.0).to_fixed(2)}%" }
+
+test "a figure for carbon is enough to harden just when the cell's carbon is" {
+  for carbon in 0..=11_000 {
+    shown = percent(carbon).strip_suffix("%")?.to_float() else panic("it isn't a percentage")
+    expect (shown >= 0.35) == (carbon >= grain.least_carbon)
+  }
+}
+
 pub fn verdict(marks: [Mark], job: Job) -> Text {
   claim result.starts_with("It cuts") == every mark in marks { mark == :sound }
 

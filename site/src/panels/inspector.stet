@@ -36,13 +36,13 @@ pub view Inspector() {
 }
 
 view Readout() {
-  live carbon = F64(session.shop.chisel.carbon.amounts[session.probe]) / 10_000.0
+  live carbon = session.shop.chisel.carbon.amounts[session.probe]
 
   <div class="readout">
     <small class="muted">"The ringed cell. Point at another to read it."</small>
     <dl>
       <div><dt>"Heat"</dt><dd>"{session.shop.chisel.degrees(session.probe)} °C"</dd></div>
-      <div><dt>"Carbon"</dt><dd>"{@carbon.to_fixed(2)}%"</dd></div>
+      <div><dt>"Carbon"</dt><dd>{words.percent(@carbon)}</dd></div>
       <div>
         <dt>"Hardness"</dt><dd>"{blow.hardness_at(session.shop.chisel, session.probe)} HV"</dd>
       </div>
