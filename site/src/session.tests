@@ -25,9 +25,10 @@ fn point_at_cell(tab: BrowserTab, column: Int, row: Int) {
 fn figures(tab: BrowserTab) -> List<Text> { tab.texts(css(".readout dd")) }
 
 fn figures_of(chisel: Steel, cell: Cell) -> List<Text> {
+  carbon = chisel.carbon.amounts[cell]
   [
     "{chisel.degrees(cell)} °C",
-    "{(F64(chisel.carbon.amounts[cell]) / 10_000.0).to_fixed(2)}%",
+    "{carbon / 10_000}.{(carbon % 10_000 / 100).zero_pad(2)}%",
     "{blow.hardness_at(chisel, cell)} HV",
   ]
 }

@@ -26,7 +26,10 @@ test describe {
   :hard(grain.Hardened { carbon: 8000, slow_ticks: 9, temper: 151 }) => "Hardened, then tempered at 151 °C."
 }
 
-pub fn percent(carbon: Int) -> Text { "{(F64(carbon) / 10_000.0).to_fixed(2)}%" }
+// This rounds down, so that a cell that's just short of carbon doesn't read as having enough.
+pub fn percent(carbon: Int) -> Text { "{(F64(carbon / 100) / 100.0).to_fixed(2)}%" }
+
+expect [0, 99, 1800, 10_999, 11_000].map(percent) == ["0.00%", "0.00%", "0.18%", "1.09%", "1.10%"]
 
 test "a figure for carbon is enough to harden just when the cell's carbon is" {
   for carbon in 0..=11_000 {
