@@ -112,6 +112,25 @@ test "another job keeps the chisel, and a new bar starts the steel, the lens and
   expect charted(tab, "probe").map(degrees => degrees.round()) == List.filled(6, 20.0)
 }
 
+test "the keyboard can ring another cell, without taking the tongs" {
+  set_time_limit(8m)
+  tab = open_smithy()
+  tab.click("No charcoal")
+  wait(2s)
+  tab.click("Pause")
+  point_at_cell(tab, 8, 60)
+  by_pointing = figures(tab)
+  point_at_cell(tab, 9, 63)
+  expect figures(tab) != by_pointing
+
+  // The lenses' tabs use the plain arrows, so this is the hardest place for the focus to be.
+  tab.click(role(:tab, "Heat"))
+  for key in ["up", "up", "up", "left"] { tab.press("shift+{key}") }
+  expect figures(tab) == by_pointing
+  expect lens_shown(tab) == ["Heat"]
+  expect tab.has_text(css(".guide"), "The smith is showing you.")
+}
+
 test "a cell that had too little carbon doesn't read as having enough" {
   set_time_limit(16m)
   tab = open_with_new_bar()
