@@ -131,6 +131,32 @@ test "the keyboard can ring another cell, without taking the tongs" {
   expect tab.has_text(css(".guide"), "The smith is showing you.")
 }
 
+test "the keys take the ring through every row and column, and never off the steel" {
+  set_time_limit(16m)
+  tab = open_with_new_bar()
+  var model = Smithy()
+  tab.click("Forge")
+  wait(2s)
+  spend(edit model, 2, :forge)
+  tab.click("Pause")
+
+  // Each leg is a press too long. The last follows the bevel in to the edge.
+  var column = 9, row = 63
+  for (key, across, down, presses) in [
+    ("up", 0, -1, 64),
+    ("left", -1, 0, 10),
+    ("right", 1, 0, 18),
+    ("down", 0, 1, 64),
+  ] {
+    for _ in 0..presses {
+      tab.press("shift+{key}")
+      row = (row + down).clamp(0, 63)
+      column = (column + across).clamp(9 - shape.width(row) / 2, 8 + shape.width(row) / 2)
+      expect figures(tab) == figures_of(model.chisel, cell_at(column, row))
+    }
+  }
+}
+
 test "a cell that had too little carbon doesn't read as having enough" {
   set_time_limit(16m)
   tab = open_with_new_bar()
