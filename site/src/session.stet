@@ -111,6 +111,13 @@ pub fn point_at(place: Vec2) {
   @probe = @shop.cell_at(place) else @probe
 }
 
+// Rings a neighbor of the ringed cell, or the closest cell to it where the steel ends.
+pub fn move_ring(across: Int, down: Int) {
+  claim identical(@shop, old @shop)
+
+  @probe = shape.nearest_cell(shape.sites[@probe].shifted(across, down))
+}
+
 pub fn toggle_pause() {
   claim identical(@shop, old @shop)
 

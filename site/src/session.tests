@@ -123,9 +123,9 @@ test "the keyboard can ring another cell, without taking the tongs" {
   point_at_cell(tab, 9, 63)
   expect figures(tab) != by_pointing
 
-  // The lenses' tabs use the plain arrows, so this is the hardest place for the focus to be.
+  // The lenses' tabs take the arrows, even with Shift, so the ring can't have those.
   tab.click(role(:tab, "Heat"))
-  for key in ["up", "up", "up", "left"] { tab.press("shift+{key}") }
+  for key in ["w", "w", "w", "a"] { tab.press("shift+{key}") }
   expect figures(tab) == by_pointing
   expect lens_shown(tab) == ["Heat"]
   expect tab.has_text(css(".guide"), "The smith is showing you.")
@@ -143,10 +143,10 @@ test "the keys take the ring through every row and column, and never off the ste
   // Each leg is a press too long. The last follows the bevel in to the edge.
   var column = 9, row = 63
   for (key, across, down, presses) in [
-    ("up", 0, -1, 64),
-    ("left", -1, 0, 10),
-    ("right", 1, 0, 18),
-    ("down", 0, 1, 64),
+    ("w", 0, -1, 64),
+    ("a", -1, 0, 10),
+    ("d", 1, 0, 18),
+    ("s", 0, 1, 64),
   ] {
     for _ in 0..presses {
       tab.press("shift+{key}")

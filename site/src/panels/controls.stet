@@ -1,4 +1,4 @@
-// The buttons and keys that work the tongs.
+// The buttons and keys that work the tongs and the ring.
 import icons { Icon }
 import widgets/dialog
 import widgets/shortcuts { Command }
@@ -8,7 +8,7 @@ import ../shop/station { Station }
 
 const nudge: F32 = 4
 
-type Order = carry(Station) | lift | raise | lower | new_bar | pause | help
+type Order = carry(Station) | lift | raise | lower | ring(across: Int, down: Int) | new_bar | pause | help
 
 const commands: List<Command<Order>> = Station.all.map(stop => Command {
   id: Order.carry(stop),
@@ -19,6 +19,10 @@ const commands: List<Command<Order>> = Station.all.map(stop => Command {
     Command { id: Order.lift, label: "Lift the chisel out", keys: "l" },
     Command { id: Order.raise, label: "Raise it a little", keys: "w" },
     Command { id: Order.lower, label: "Lower it a little", keys: "s" },
+    Command { id: Order.ring(0, -1), label: "Ring the cell above", keys: "shift+w" },
+    Command { id: Order.ring(0, 1), label: "Ring the cell below", keys: "shift+s" },
+    Command { id: Order.ring(-1, 0), label: "Ring the cell to the left", keys: "shift+a" },
+    Command { id: Order.ring(1, 0), label: "Ring the cell to the right", keys: "shift+d" },
     Command { id: Order.new_bar, label: "Take a new bar", keys: "n" },
     Command { id: Order.pause, label: "Pause or go on", keys: "p" },
     Command { id: Order.help, label: "Show these keys", keys: "?" },
@@ -34,6 +38,7 @@ pub fn press(event: KeyEvent) {
     :lift => session.lift()
     :raise => session.lower_by(-nudge)
     :lower => session.lower_by(nudge)
+    :ring(across, down) => session.move_ring(across, down)
     :new_bar => session.take_new_bar()
     :pause => session.toggle_pause()
     :help => @shows_keys = true

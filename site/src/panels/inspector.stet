@@ -39,7 +39,7 @@ view Readout() {
   live carbon = session.shop.chisel.carbon.amounts[session.probe]
 
   <div class="readout">
-    <small class="muted">"The ringed cell. Point at another to read it."</small>
+    <small class="muted">"The ringed cell. Point, or press Shift + WASD."</small>
     <dl>
       <div><dt>"Heat"</dt><dd>"{session.shop.chisel.degrees(session.probe)} °C"</dd></div>
       <div><dt>"Carbon"</dt><dd>{words.percent(@carbon)}</dd></div>

@@ -52,7 +52,7 @@ pub fn cells_in(row: Int) -> List<Cell> {
   List.filled_by(width(row), k => Cell(row_starts[row] + k))
 }
 
-fn Site.shifted(self, across: Int, down: Int) -> Site {
+pub fn Site.shifted(self, across: Int, down: Int) -> Site {
   Site { column: @column + across, row: @row + down }
 }
 
