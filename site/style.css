@@ -24,6 +24,9 @@ h1 {
   background: linear-gradient(90deg, #e6e8ee, #f2cf72 25%, #e08c4a 50%, #c07ae0 72%, #6f9cff) text;
 }
 
+.keys-title { justify-content: space-between; }
+.keys-title h2 { margin: 0; }
+
 /* The station buttons span the same part of the stage as the wide camera's 208 by 108 units. */
 .stage { grid-area: stage; position: relative; container-type: size; }
 #room { display: block; width: 100%; height: 100%; touch-action: none; cursor: grab; }

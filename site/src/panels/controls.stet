@@ -8,7 +8,15 @@ import ../shop/station { Station }
 
 const nudge: F32 = 4
 
-type Order = carry(Station) | lift | raise | lower | ring(across: Int, down: Int) | new_bar | pause | help
+type Order =
+  | carry(Station)
+  | lift
+  | raise
+  | lower
+  | ring(across: Int, down: Int)
+  | new_bar
+  | pause
+  | help
 
 const commands: List<Command<Order>> = Station.all.map(stop => Command {
   id: Order.carry(stop),
@@ -82,9 +90,11 @@ pub view Toolbar() {
   </div>
   if @shows_keys {
     <dialog.Dialog aria-label="Keys" on.close={@shows_keys = false}>
-      <h2>"Keys"</h2>
+      <div class="row keys-title">
+        <h2>"Keys"</h2>
+        <button on.click={@shows_keys = false}>"Close"</button>
+      </div>
       <shortcuts.Sheet commands={commands}/>
-      <button on.click={@shows_keys = false}>"Close"</button>
     </dialog.Dialog>
   }
 }

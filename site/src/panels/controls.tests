@@ -68,3 +68,12 @@ test "a lesson chooses its job, and a new bar keeps the job that was chosen" {
   tab.click("New bar")
   expect pressed(tab, "Test it on") == ["Oak"]
 }
+
+test "the list of keys opens at its top, even in a short window" {
+  tab = open_tab("/")
+  tab.resize(910, 500)
+  tab.press("?")
+  expect tab.bounding_box(css("dialog h2")).y >= tab.bounding_box(css("dialog")).y
+  tab.click("Close")
+  expect tab.count(css("dialog")) == 0
+}
