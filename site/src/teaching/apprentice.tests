@@ -1,5 +1,6 @@
 // An apprentice for the tests, who goes by the smith's words and never looks at the steel.
 import shading { Vec2, vec2 }
+import ../rules/blow { Job }
 import ../shop/smithy { Smithy, steps_per_second }
 import ../shop/station { Station }
 import ../shop/tongs { carry_y }
@@ -64,6 +65,14 @@ fn Apprentice.station_named(self, words: Str) -> Station? {
 pub fn spend(edit shop: Smithy, seconds: Int, stop: Station) {
   shop.carry_to(stop)
   for _ in 0..seconds * steps_per_second { shop.step() }
+}
+
+pub fn hardened(job: Job) -> Smithy {
+  var shop = Smithy()
+  shop.choose(job)
+  spend(edit shop, 14, :charcoal)
+  spend(edit shop, 6, :water)
+  shop
 }
 
 // Moves the hand evenly to this place, as a drag does.

@@ -1,0 +1,57 @@
+// What a drag does to the colors, on its way past the wheel or to it.
+import shading { vec2 }
+import ../rules/film { Color }
+import ../rules/shape { cell_count, edge }
+import ../teaching/advice { next_step }
+import ../teaching/apprentice { drag, hardened, spend, wait_until }
+import ../words { verdict }
+import ./smithy { Smithy }
+import ./station { Station }
+
+// This is lower than the chisel can go at any station.
+const floor_y: F32 = 80
+
+fn colors(shop: Smithy) -> List<Color> {
+  List.filled_by(cell_count, cell => shop.chisel.color(cell))
+}
+
+fn tempered_to_straw() -> Smithy {
+  var shop = hardened(:granite)
+  spend(edit shop, 3, :wheel)
+  shop.carry_to(:flame)
+  wait_until(edit shop, now => next_step(now).ends_with("Quench it!"))
+  spend(edit shop, 6, :water)
+  shop
+}
+
+fn drag_level(edit shop: Smithy, from: Station, to: Station, height: F32, steps: Int) {
+  drag(edit shop, vec2(from.x, height), 1)
+  drag(edit shop, vec2(to.x, height), steps)
+}
+
+fn has_lost_color(before: [Color], shop: Smithy) -> Bool {
+  for cell, color in before {
+    if Int(shop.chisel.color(cell)) < Int(color) { return true }
+  }
+
+  false
+}
+
+test "a chisel that's dragged level from the water to the anvil keeps its colors" {
+  var shop = tempered_to_straw()
+  before = colors(shop)
+  drag_level(edit shop, :water, :anvil, each(Station.anvil.lowest, floor_y), each(60, 120))
+  wait_until(edit shop, now => now.marks is not none)
+  expect not has_lost_color(before, shop)
+  expect shop.chisel.color(edge) == :straw
+  expect shop.marks.map(marks => verdict(marks, shop.job)) == "It cuts granite without a mark."
+}
+
+test "a chisel that's dragged level from the anvil back to the flame keeps its colors" {
+  var shop = tempered_to_straw()
+  spend(edit shop, 3, :anvil)
+  before = colors(shop)
+  drag_level(edit shop, :anvil, :flame, floor_y, 90)
+  wait_until(edit shop, now => now.tongs.has_arrived())
+  expect not has_lost_color(before, shop)
+}
