@@ -7,6 +7,7 @@ import ../teaching/apprentice { drag, hardened, spend, wait_until }
 import ../words { verdict }
 import ./smithy { Smithy }
 import ./station { Station }
+import ./tongs
 
 // This is lower than the chisel can go at any station.
 const floor_y: F32 = 80
@@ -54,4 +55,31 @@ test "a chisel that's dragged level from the anvil back to the flame keeps its c
   drag_level(edit shop, :anvil, :flame, floor_y, 90)
   wait_until(edit shop, now => now.tongs.has_arrived())
   expect not has_lost_color(before, shop)
+}
+
+// The hand moves evenly to a place between the water and the anvil, and rests there.
+type Across = Int where 100 <= it <= 200
+type Down = Int where 0 <= it <= 100
+type Steps = Int where 1 <= it <= 70
+data Stroke { x: Across, y: Down, steps: Steps, rest: Steps }
+
+test "however a drag wanders, the wheel touches nothing until the hand has stayed there a second" (
+  strokes: [Stroke; 8],
+) {
+  var shop = Smithy()
+  spend(edit shop, 2, :water)
+  var hand = shop.tongs.at, stayed = 0, was_let_down = false
+  for stroke in strokes {
+    (from, to) = (hand, vec2(F32(stroke.x), F32(stroke.y)))
+    for step in 1..=stroke.steps + stroke.rest {
+      hand = if step < stroke.steps { from.mix(to, F32(step) / F32(stroke.steps)) } else { to }
+      drag(edit shop, hand, 1)
+      stayed = if 144.5 < hand.x <= 173.5 { stayed + 1 } else { 0 }
+
+      // Once it has been let down, the chisel can be polished until it's clear again.
+      is_down = shop.tongs.station() == :wheel and shop.tongs.at.y > tongs.clear_y
+      was_let_down = stayed >= 60 or (was_let_down and is_down)
+      expect was_let_down or not shop.surroundings().has(:wheel)
+    }
+  }
 }
