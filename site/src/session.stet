@@ -144,7 +144,19 @@ pub fn drag_to(at: Vec2) {
   claim identical(@shop.chisel, old @shop.chisel)
 
   take_tongs()
-  @shop.tongs.reach_for(at - vec2(0, station.chisel_size.y / 2))
+  @shop.tongs.drag_to(at - vec2(0, station.chisel_size.y / 2))
+}
+
+pub fn let_go() {
+  claim identical(@shop.chisel, old @shop.chisel)
+
+  @shop.tongs.let_go()
+}
+
+pub fn cancel_drag() {
+  claim identical(@shop.chisel, old @shop.chisel)
+
+  @shop.tongs.cancel_drag()
 }
 
 pub fn lower_by(distance: F32) {

@@ -3,7 +3,7 @@ import test_tabs { BrowserTab, css, role, wait }
 import ./rules/blow
 import ./rules/medium { Medium }
 import ./teaching/apprentice { spend }
-import ./viewer { cell_pixel, open_smithy }
+import ./viewer { cell_pixel, open_smithy, room_pixel }
 
 with test_tabs
 
@@ -281,4 +281,30 @@ test "the forge waits while the tab is hidden" {
   model.carry_to(:forge)
   for _ in 0..30 { model.step() }
   expect figures(tab) == figures_of(model.chisel, shape.edge)
+}
+
+fn point_low_at(tab: BrowserTab, stop: Station) {
+  (left, top) = room_pixel(tab, F64(stop.x), 90.0)
+  tab.point_at(css("#room"), left, top)
+}
+
+test "a pointer that's held still at the wheel polishes the chisel, and one that passes doesn't" {
+  set_time_limit(16m)
+  tab = open_with_new_bar()
+  tab.click("Charcoal")
+  wait(14s)
+  tab.click("Water")
+  wait(6s)
+  point_low_at(tab, :water)
+  tab.pointer_down()
+  for _ in 0..2 {
+    point_low_at(tab, :wheel)
+    wait(750ms)
+    expect tab.has_text(css(".speech"), "polish it on the wheel")
+    point_low_at(tab, :anvil)
+  }
+
+  point_low_at(tab, :wheel)
+  wait(1.5s)
+  expect tab.texts(css(".speech")) == ["Warm the shank in the flame, until the edge turns straw."]
 }

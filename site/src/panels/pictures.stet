@@ -58,8 +58,14 @@ pub view Room() {
       drag(event)
     }
     on.pointermove={drag(event)}
-    on.pointerup={@is_dragging = false}
-    on.pointercancel={@is_dragging = false}
+    on.pointerup={
+      @is_dragging = false
+      session.let_go()
+    }
+    on.pointercancel={
+      @is_dragging = false
+      session.cancel_drag()
+    }
   ></canvas>
 }
 

@@ -46,3 +46,17 @@ test "the chisel follows the pointer only while it's held down" {
   tab.point_at(css("#room"), wheel.0 + 1.0, wheel.1)
   expect destinations(tab) == ["Oil"]
 }
+
+test "a drag lowers the chisel to the wheel when it's let go there, and not when it's canceled" {
+  tab = open_room()
+  wheel = room_pixel(tab, 159.0, 70.0)
+  tab.finger_down(css("#room"), wheel.0, wheel.1)
+  tab.cancel_touch()
+  expect destinations(tab) == []
+
+  tab.point_at(css("#room"), wheel.0, wheel.1)
+  tab.pointer_down()
+  expect destinations(tab) == []
+  tab.pointer_up()
+  expect destinations(tab) == ["Wheel"]
+}

@@ -3,7 +3,7 @@ import shading { vec2 }
 import ../rules/film { Color }
 import ../rules/shape { cell_count, edge }
 import ../teaching/advice { next_step }
-import ../teaching/apprentice { drag, hardened, spend, wait_until }
+import ../teaching/apprentice { drag, hardened, spend, wait_steps, wait_until }
 import ../words { verdict }
 import ./smithy { Smithy }
 import ./station { Station }
@@ -55,6 +55,70 @@ test "a chisel that's dragged level from the anvil back to the flame keeps its c
   drag_level(edit shop, :anvil, :flame, floor_y, 90)
   wait_until(edit shop, now => now.tongs.has_arrived())
   expect not has_lost_color(before, shop)
+}
+
+fn is_all(shop: Smithy, color: Color) -> Bool { colors(shop) == List.filled(936, color) }
+
+test "a chisel that's let go at the wheel comes down, and is polished" {
+  var shop = hardened(:granite)
+  drag_level(edit shop, :water, :wheel, floor_y, each(1, 30, 60))
+  shop.tongs.let_go()
+  expect shop.tongs.destination() == :wheel
+  wait_steps(edit shop, 120)
+  expect is_all(shop, :bright)
+  expect next_step(shop) == "Warm the shank in the flame, until the edge turns straw."
+}
+
+test "a chisel that's held at the wheel waits a second, which starts again if the hand leaves" {
+  var shop = hardened(:granite)
+  drag_level(edit shop, :water, :wheel, floor_y, 1)
+  wait_steps(edit shop, 45)
+  expect is_all(shop, :black)
+  steps = each(1, 10)
+  drag(edit shop, vec2(Station.anvil.x, floor_y), steps)
+  drag(edit shop, vec2(Station.wheel.x, floor_y), steps)
+  wait_steps(edit shop, 45)
+  expect is_all(shop, :black)
+  wait_steps(edit shop, 120)
+  expect is_all(shop, :bright)
+}
+
+test "the second goes on while the hand moves about the wheel's station, high or low" {
+  var shop = Smithy()
+  drag(edit shop, vec2(146, each(0, 80)), 1)
+  drag(edit shop, vec2(172, floor_y), 58)
+  expect shop.tongs.destination() is none
+  wait_steps(edit shop, 2)
+  expect shop.tongs.destination() == :wheel
+}
+
+test "a chisel that's down at the wheel follows the hand at once" {
+  var shop = Smithy()
+  spend(edit shop, 3, :wheel)
+  for height in [40, 60] {
+    drag(edit shop, vec2(Station.wheel.x, F32(height)), 1)
+    wait_steps(edit shop, 20)
+    expect (shop.tongs.at.y - F32(height)).abs() < 0.3
+  }
+}
+
+test "a button doesn't wait for a drag, and isn't undone when that ends" {
+  stop = each(Station.wheel, Station.oil)
+  var shop = Smithy()
+  drag(edit shop, vec2(Station.wheel.x, 40), 1)
+  shop.carry_to(stop)
+  expect shop.tongs.destination() == stop
+  wait_steps(edit shop, 90)
+  shop.tongs.let_go()
+  expect shop.tongs.goal == vec2(stop.x, stop.lowest)
+}
+
+test "a drag that's canceled over the wheel leaves the chisel clear of it" {
+  var shop = hardened(:granite)
+  drag_level(edit shop, :water, :wheel, floor_y, 30)
+  shop.tongs.cancel_drag()
+  wait_steps(edit shop, 180)
+  expect is_all(shop, :black)
 }
 
 // The hand moves evenly to a place between the water and the anvil, and rests there.

@@ -11,14 +11,26 @@ const highest_y: F32 = 22
 const play: F32 = 3
 const top_speed: F32 = 170
 
+// The wheel takes colors off, so a hand has to stay this long to show that it isn't just passing.
+const seconds_to_stay: F32 = 1
+
+// Where a drag wants the chisel's head, and how long it has stayed at that station.
+pub data Hand { at: Vec2, seconds: F32 }
+
 // `at` is the middle of the chisel's head. `retreat` goes from 0 to 1 as the tongs leave the chisel
-// standing on the anvil.
+// standing on the anvil. There's a `hand` for as long as a drag goes on.
 pub type Tongs {
   pub readonly at: Vec2,
   pub readonly goal: Vec2,
   pub readonly trolley_x: F32,
   pub readonly retreat: F32 = 0,
+  pub readonly hand: Hand? = none,
 }
+  // A drag heads down to the wheel only after a whole second there, or if the chisel is down
+  // already.
+  claim every method {
+    if @hand is some(hand) and @destination() == :wheel { hand.seconds >= 1 or @is_down_at_wheel() }
+  }
 
 pub fn Tongs.new() -> Tongs {
   at = vec2(Station.charcoal.x, carry_y)
@@ -38,8 +50,35 @@ pub fn Tongs.is_on_anvil(self) -> Bool {
   @station() == :anvil and @at.y > Station.anvil.lowest - 0.3
 }
 
-// Heads for the closest place that the chisel fits.
-pub fn Tongs.reach_for(edit self, wanted: Vec2) {
+pub fn Tongs.is_down_at_wheel(self) -> Bool { @station() == :wheel and @at.y > clear_y }
+
+// Heads for this place at once, and ends any drag.
+pub fn Tongs.reach_for(edit self, wanted: Vec2) { (@goal, @hand) = (closest_fit(wanted), none) }
+
+pub fn Tongs.drag_to(edit self, wanted: Vec2) {
+  seconds: F32 = match @hand {
+    some(hand) if station.nearest(hand.at.x) == station.nearest(wanted.x) => hand.seconds
+    else => 0
+  }
+
+  @follow(Hand { at: wanted, seconds })
+}
+
+pub fn Tongs.let_go(edit self) {
+  if @hand is some(hand) { @reach_for(hand.at) }
+}
+
+// The hand has gone without letting go, so a chisel that was waiting above the wheel stays there.
+pub fn Tongs.cancel_drag(edit self) { @hand = none }
+
+fn Tongs.follow(edit self, hand: Hand) {
+  (@goal, @hand) = (closest_fit(hand.at), hand)
+  may_come_down = hand.seconds >= seconds_to_stay or @is_down_at_wheel()
+  if @destination() == :wheel and not may_come_down { @goal.y = carry_y }
+}
+
+// The closest place that the chisel fits.
+fn closest_fit(wanted: Vec2) -> Vec2 {
   near = station.nearest(wanted.x)
   x = if wanted.y > clear_y {
     clamp(wanted.x, near.x - play, near.x + play)
@@ -47,7 +86,7 @@ pub fn Tongs.reach_for(edit self, wanted: Vec2) {
     clamp(wanted.x, Station.charcoal.x - play, Station.anvil.x + play)
   }
 
-  @goal = vec2(x, clamp(wanted.y, highest_y, near.lowest))
+  vec2(x, clamp(wanted.y, highest_y, near.lowest))
 }
 
 // The chisel goes up, across and then down, so that it never passes through a wall.
@@ -59,4 +98,5 @@ pub fn Tongs.step(edit self, seconds: F32) {
   @at += (vec2(x, y) - @at).map(gap => clamp(gap * 14, -top_speed, top_speed)) * seconds
   @trolley_x = mix(@trolley_x, @at.x, seconds * 40)
   @retreat = saturate(@retreat + seconds * (if @is_on_anvil() { 1.6 } else { -10 }))
+  if @hand is some(hand) { @follow(Hand { ..hand, seconds: hand.seconds + seconds }) }
 }

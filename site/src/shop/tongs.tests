@@ -1,9 +1,10 @@
-data Tug { x: i16, y: i8, steps: u8 }
+data Tug { x: i16, y: i8, steps: u8, is_drag: Bool }
 
 test "however it's tugged, the chisel stays out of the walls and the bench" (tugs: List<Tug>) {
   var tongs = Tongs()
   for tug in tugs {
-    tongs.reach_for(vec2(F32(tug.x % 300), F32(tug.y)))
+    wanted = vec2(F32(tug.x % 300), F32(tug.y))
+    if tug.is_drag { tongs.drag_to(wanted) } else { tongs.reach_for(wanted) }
     for _ in 0..tug.steps {
       tongs.step(1.0 / 60.0)
       expect tongs.at.y <= tongs.station().lowest

@@ -40,7 +40,7 @@ pub fn Apprentice.follow(self, edit shop: Smithy, pace: Pace? = none) -> List<Te
 
     while errands.get(done) is some((due, stop)) and due <= now {
       if pace is some(steps) {
-        ahead = route(shop.tongs.goal, stop, steps).reversed()
+        ahead = route(hand_of(shop), stop, steps).reversed()
       } else {
         shop.carry_to(stop)
       }
@@ -48,7 +48,7 @@ pub fn Apprentice.follow(self, edit shop: Smithy, pace: Pace? = none) -> List<Te
       done += 1
     }
 
-    if ahead.pop() is some(place) { shop.tongs.reach_for(place) }
+    if ahead.pop() is some(place) { shop.tongs.drag_to(place) } else { shop.tongs.let_go() }
     shop.step()
   }
 
@@ -64,7 +64,11 @@ fn Apprentice.station_named(self, words: Str) -> Station? {
 
 pub fn spend(edit shop: Smithy, seconds: Int, stop: Station) {
   shop.carry_to(stop)
-  for _ in 0..seconds * steps_per_second { shop.step() }
+  wait_steps(edit shop, seconds * steps_per_second)
+}
+
+pub fn wait_steps(edit shop: Smithy, steps: Int) {
+  for _ in 0..steps { shop.step() }
 }
 
 pub fn hardened(job: Job) -> Smithy {
@@ -75,13 +79,15 @@ pub fn hardened(job: Job) -> Smithy {
   shop
 }
 
-// Moves the hand evenly to this place, as a drag does.
+// Moves the hand evenly to this place, and doesn't let go.
 pub fn drag(edit shop: Smithy, to: Vec2, steps: Int) {
-  for place in stroke(shop.tongs.goal, to, steps) {
-    shop.tongs.reach_for(place)
+  for place in stroke(hand_of(shop), to, steps) {
+    shop.tongs.drag_to(place)
     shop.step()
   }
 }
+
+fn hand_of(shop: Smithy) -> Vec2 { shop.tongs.hand?.at else shop.tongs.goal }
 
 fn route(from: Vec2, stop: Station, pace: Pace) -> List<Vec2> {
   (raised, above, lowered) =
