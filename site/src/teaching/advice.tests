@@ -2,7 +2,7 @@ import shading { vec2 }
 import ../shop/station { Station }
 import ../shop/tongs { carry_y }
 import ../words { verdict }
-import ./apprentice { Apprentice, Bath, Pace, drag, spend, wait_until }
+import ./apprentice { Apprentice, Bath, Pace, drag, hardened, spend, wait_steps, wait_until }
 
 fn new_bar(job: Job) -> Smithy {
   var shop = Smithy()
@@ -157,6 +157,33 @@ test "a tip that's held in the flame stays cold, until the shank is lowered into
   shop.carry_to(:flame)
   quench_at_the_call(edit shop)
   expect shop.chisel.color(edge) == :straw
+}
+
+const lower_it = "Lower it all the way, so that the flame plays on the shank."
+
+fn hardened_and_polished(job: Job) -> Smithy {
+  var shop = hardened(job)
+  spend(edit shop, 3, :wheel)
+  shop
+}
+
+test "a chisel that's held too high in the flame is to be lowered, and then comes out right" {
+  var shop = hardened_and_polished(:granite)
+  hold_high(edit shop, :flame, each(1..=4))
+  wait_steps(edit shop, 120)
+  expect next_step(shop) == lower_it
+  shop.carry_to(:flame)
+  expect next_step(shop) == "Warm the shank in the flame, until the edge turns straw."
+  _ = Apprentice(:water, 0).follow(edit shop)
+  expect shop.chisel.color(edge) == :straw
+  expect anvil_says(shop) == "It cuts granite without a mark."
+}
+
+test "a chisel that's sent to the flame by its button is never to be lowered" {
+  var shop = hardened_and_polished(:granite)
+  shop.carry_to(:flame)
+  wait_until(edit shop, now => not next_step(now).starts_with("Warm the shank"))
+  expect next_step(shop) == "That's the temper for granite. Quench it!"
 }
 
 test "the shank's own heat gets the call too, whether or not the chisel has left the wheel" {
