@@ -8,6 +8,7 @@ import ../rules/stock { per_degree }
 import ../shop/smithy { Smithy }
 import ../shop/station { Station }
 import ../words { damage }
+import ../shop/tongs
 
 // With this much carbon, a quench gives full hardness.
 const full_carbon = 8000
@@ -115,6 +116,9 @@ fn advise(shop: Smithy) -> Advice {
   // color.
   claim if is_edge_past_its_heat(shop) { result is not (:warm_to_color | :warm_again) }
 
+  // Nobody is left warming a chisel that's too high in the flame.
+  claim if is_short_of_the_bottom(shop) { result is not (:warm_to_color | :warm_again) }
+
   around_edge = shop.tongs.station().medium_at(shop.place_of(edge))
   if around_edge is :oil | :water and not is_cool(shop.chisel) { return :keep_in(around_edge) }
 
@@ -142,6 +146,12 @@ spec fn has_cooled(chisel: Steel) -> Bool {
 
 spec fn is_edge_wet(shop: Smithy) -> Bool {
   shop.tongs.station() is :oil | :water and shop.place_of(edge).y > station.fill_y
+}
+
+// This goes by where the tongs are heading, so a chisel that's on its way down isn't short.
+spec fn is_short_of_the_bottom(shop: Smithy) -> Bool {
+  station.nearest(shop.tongs.goal.x) == :flame
+    and tongs.clear_y < shop.tongs.goal.y < Station.flame.lowest
 }
 
 spec fn is_edge_hard_enough(shop: Smithy) -> Bool {

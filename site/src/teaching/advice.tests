@@ -186,6 +186,25 @@ test "a chisel that's sent to the flame by its button is never to be lowered" {
   expect next_step(shop) == "That's the temper for granite. Quench it!"
 }
 
+type Across = Int where 117 <= it <= 144
+type Down = Int where 20 <= it <= 60
+
+test "wherever it's let go at the flame, a chisel is either lifted out, warming or to be lowered" (
+  x: Across,
+  y: Down,
+) {
+  var shop = hardened_and_polished(:granite)
+  drag(edit shop, vec2(F32(x), F32(y)), 1)
+  shop.tongs.let_go()
+  wait_steps(edit shop, 90)
+  if 28 < y < 56 {
+    expect next_step(shop) == lower_it
+  } else {
+    expect next_step(shop) == "Warm the shank in the flame, until the edge turns straw."
+    expect (shop.surroundings()[shape.flank] == :flame) == (y >= 56)
+  }
+}
+
 test "the shank's own heat gets the call too, whether or not the chisel has left the wheel" {
   var shop = with_blade_dipped(Job.all[each(0..3)], each(4, 5))
   spend(edit shop, 2, :wheel)
