@@ -178,6 +178,8 @@ test "the smith keeps the chisel in the water, calls the quench, and owns up to 
   tab.click("Flame")
   tab.press("w")
   tab.press("w")
+  expect tab.texts(css(".speech"))
+    == ["Lower it all the way, so that the flame plays on the shank."]
   expect becomes_true(10s, () => tab.has_text(css(".speech"), "Quench it!"))
   tab.click("Water")
   wait(5s)

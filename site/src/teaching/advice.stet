@@ -33,6 +33,7 @@ type Advice =
   | polish
   | warm_to_color
   | warm_again
+  | lower
   | quench
   | harden_again
   | try_it
@@ -58,6 +59,7 @@ fn Advice.words(self, job: Job) -> Text {
     :polish => "The edge is hard, but brittle. Now polish it on the wheel, so that the colors show."
     :warm_to_color => "Warm the shank in the flame, until the edge turns {job.temper.name}."
     :warm_again => "It's still brittle in places. Warm it again, all the way down in the flame."
+    :lower => "Lower it all the way, so that the flame plays on the shank."
     :quench => "That's the temper for {job.name}. Quench it!"
     :harden_again => "It's too soft for {job.name}. Harden it again, from the charcoal."
     :try_it => "The edge is right for {job.name}. Try it on the anvil."
@@ -114,10 +116,14 @@ fn advise(shop: Smithy) -> Advice {
 
   // An edge that's past its color's heat is never sent for more, whatever the wheel has left of its
   // color.
-  claim if is_edge_past_its_heat(shop) { result is not (:warm_to_color | :warm_again) }
+  claim if is_edge_past_its_heat(shop) { result is not (:warm_to_color | :warm_again | :lower) }
 
-  // Nobody is left warming a chisel that's too high in the flame.
-  claim if is_short_of_the_bottom(shop) { result is not (:warm_to_color | :warm_again) }
+  // Nobody is left warming a chisel that's too high in the flame, and no other is to be lowered.
+  claim if is_short_of_the_bottom(shop) {
+    result is not (:warm_to_color | :warm_again)
+  } else {
+    result != :lower
+  }
 
   around_edge = shop.tongs.station().medium_at(shop.place_of(edge))
   if around_edge is :oil | :water and not is_cool(shop.chisel) { return :keep_in(around_edge) }
@@ -188,13 +194,19 @@ fn temper(shop: Smithy, hardened: Hardened) -> Advice {
   } else if has_its_color(shop, hardened) {
     // The rest can go on tempering only while the edge is too cool for its color to run.
     is_edge_safe = chisel.degrees(edge) < job.temper.from_degrees
-    if foreseen.has(:chip) and is_edge_safe { :warm_again } else { :quench }
+    if foreseen.has(:chip) and is_edge_safe { lower_or(shop, :warm_again) } else { :quench }
   } else if chisel.color(edge).from_degrees > hardened.temper {
     // This film is from before the edge hardened, and would hide the colors.
     if is_cool(chisel) { :polish } else { :cool_first }
   } else {
-    :warm_to_color
+    lower_or(shop, :warm_to_color)
   }
+}
+
+// Short of the bottom, the flame either stays low, or plays so near the edge that its color races.
+fn lower_or(shop: Smithy, warm: Advice) -> Advice {
+  is_too_high = shop.tongs.destination() == :flame and shop.tongs.goal.y < Station.flame.lowest
+  if is_too_high { :lower } else { warm }
 }
 
 // A shank that's still hot would dent too, so only the edge is judged until every cell has set.

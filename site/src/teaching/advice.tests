@@ -186,6 +186,15 @@ test "a chisel that's sent to the flame by its button is never to be lowered" {
   expect next_step(shop) == "That's the temper for granite. Quench it!"
 }
 
+test "lowering it when told, at once or up to a second late, ends in the promised chisel" {
+  var shop = hardened_and_polished(Job.all[each(0..3)])
+  hold_high(edit shop, :flame, each(1, 2, 3, 6))
+  heard = Apprentice(each(Bath.oil, Bath.water), each(0, 30, 60)).follow(edit shop)
+  expect heard[0] == lower_it and not heard.any(words => words.contains("charcoal"))
+  expect shop.chisel.color(edge) == shop.job.temper
+  expect anvil_says(shop) == "It cuts {shop.job.name} without a mark."
+}
+
 type Across = Int where 117 <= it <= 144
 type Down = Int where 20 <= it <= 60
 
@@ -303,6 +312,16 @@ test "a head that missed the flame chips, and the advice mends it without harden
   heard = Apprentice(each(Bath.oil, Bath.water), each(30, 0, 60)).follow(edit shop)
   expect anvil_says(shop) == "It cuts granite without a mark."
   expect shop.chisel.color(edge) == :straw and not heard.any(words => words.contains("charcoal"))
+}
+
+test "a chisel that's to be warmed again is to be lowered too, after the report of its blow" {
+  var shop = struck_after_straw(2, 0)
+  hold_high(edit shop, :flame, 4)
+  expect next_step(shop) == "The head chipped. {lower_it}"
+  wait_steps(edit shop, 120)
+  expect next_step(shop) == lower_it
+  shop.lift()
+  expect next_step(shop).starts_with("It's still brittle in places.")
 }
 
 test "a blade that was quenched late dents, and the advice hardens it again" {

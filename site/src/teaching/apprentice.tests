@@ -93,6 +93,7 @@ fn route(from: Vec2, stop: Station, pace: Pace) -> List<Vec2> {
   (raised, above, lowered) =
     (vec2(from.x, carry_y), vec2(stop.x, carry_y), vec2(stop.x, stop.lowest))
   if from == lowered { return [] }
+  if from.x == lowered.x and from.y > tongs.clear_y { return stroke(from, lowered, pace) }
   stroke(from, raised, pace) + stroke(raised, above, pace) + stroke(above, lowered, pace)
 }
 
