@@ -254,6 +254,43 @@ test "the color comes back after the call, at any height on the wheel" {
   expect anvil_says(shop) == "It cuts {shop.job.name} without a mark."
 }
 
+fn is_called(shop: Smithy) -> Bool { next_step(shop).ends_with("Quench it!") }
+
+fn is_short_of_its_color(shop: Smithy) -> Bool {
+  Int(shop.chisel.color(edge)) < Int(shop.job.temper)
+}
+
+test "a polished chisel that's put in the forge doesn't get the call before its color" {
+  var shop = hardened_and_polished(:oak)
+  shop.carry_to(:forge)
+  var heard = List<Text>()
+  for _ in 0..5 * smithy.steps_per_second {
+    shop.step()
+    expect not (is_called(shop) and is_short_of_its_color(shop))
+    heard.push(next_step(shop))
+  }
+
+  expect heard.has("It's heating too fast for its color.")
+}
+
+test "the call for a bright edge stands all the way from the wheel to the bath" {
+  bath = each(Station.water, Station.oil)
+  var shop = new_bar(:granite)
+  spend(edit shop, 14, :charcoal)
+  hold_high(edit shop, :water, 5)
+  wait_steps(edit shop, 300)
+  hold_high(edit shop, :wheel, 3)
+  wait_until(edit shop, is_called)
+  expect shop.chisel.color(edge) == :bright
+  shop.carry_to(bath)
+  wait_until(edit shop, now => not is_called(now))
+  expect shop.surroundings()[edge].name == bath.name
+  spend(edit shop, 12, bath)
+  strike(edit shop)
+  expect shop.chisel.color(edge) == :straw
+  expect anvil_says(shop) == "It cuts granite without a mark."
+}
+
 test "an edge that's still black gets the call by its heat" {
   var shop = with_blade_dipped(Job.all[each(0..3)], 5)
   shop.lift()
