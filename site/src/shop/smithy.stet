@@ -18,7 +18,8 @@ pub const steps_to_strike = 66
 const tip_rows = 16
 
 // `marks` are those of the test blow, and last until the chisel leaves the anvil. `struck` is the
-// chisel as the hammer found it, which only proofs see.
+// chisel as the hammer found it, which only proofs see. `last_at_wheel` is the chisel's tick when
+// it was last down at the wheel.
 pub type Smithy {
   pub readonly chisel: Steel,
   pub tongs: Tongs,
@@ -26,6 +27,7 @@ pub type Smithy {
   pub readonly marks: List<Mark>? = none,
   pub readonly steps_on_anvil: Int = 0,
   pub readonly struck: ProofOnly<Steel?> = proof_only(none),
+  pub readonly last_at_wheel: Int? = none,
 }
   // The marks are those of a blow on this same bar, for the job that's chosen now.
   claim if @marks is some(marks) {
@@ -33,6 +35,7 @@ pub type Smithy {
   }
   // Only time changes the steel, short of taking a new bar.
   claim every method except [step, take_new_bar] { identical(@chisel, old @chisel) }
+  claim every method except [step, take_new_bar] { @last_at_wheel == old @last_at_wheel }
 
 // Whether the later chisel is the earlier one, with only time gone by.
 pub spec fn is_same_bar(earlier: Steel, later: Steel) -> Bool {
@@ -134,9 +137,17 @@ pub fn Smithy.step(edit self) {
   // A second of steps is a second of ticks, which is what "cooled fast enough" is measured in.
   claim (@chisel.ticks - old @chisel.ticks) * steps_per_second == ticks_per_second
 
+  // Only being down at the wheel counts as being there, and not passing above it.
+  claim if @tongs.station() == :wheel and @tongs.at.y > tongs.clear_y {
+    @last_at_wheel == @chisel.ticks
+  } else {
+    @last_at_wheel == old @last_at_wheel
+  }
+
   @tongs.step(step_seconds)
   around = @surroundings()
   for _ in 0..ticks_per_second / steps_per_second { @chisel.tick(around) }
+  if @tongs.is_down_at_wheel() { @last_at_wheel = @chisel.ticks }
   @work_hammer()
 }
 

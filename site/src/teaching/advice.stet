@@ -96,7 +96,8 @@ fn advise(shop: Smithy) -> Advice {
       and shop.chisel.carbon.amounts[edge] >= grain.least_carbon
   }
 
-  // The quench is called only when the edge shows the job's color, or is so hot that it will.
+  // The quench is never called while the edge shows an earlier color than the job's, unless the
+  // wheel has just taken its color, and it's so hot that the color will come back.
   claim if result == :quench { has_color_or_will(shop) }
 
   // Black counts as a later color. So the edge must also have had the heat of the job's color since
@@ -174,7 +175,17 @@ spec fn is_edge_past_its_heat(shop: Smithy) -> Bool {
 }
 
 spec fn has_color_or_will(shop: Smithy) -> Bool {
-  Int(shop.chisel.color(edge)) >= Int(shop.job.temper) or is_edge_past_its_heat(shop)
+  has_color(shop) or (is_edge_past_its_heat(shop) and has_wheel_to_blame(shop))
+}
+
+spec fn has_color(shop: Smithy) -> Bool { Int(shop.chisel.color(edge)) >= Int(shop.job.temper) }
+
+// The forge is less than a second from the wheel, and there it's the heat that outruns the color.
+spec fn has_wheel_to_blame(shop: Smithy) -> Bool {
+  is_in_fire = shop.tongs.station() is :charcoal | :forge and shop.place_of(edge).y > station.fill_y
+  shop.last_at_wheel is some(tick)
+    and shop.chisel.ticks - tick <= grain.ticks_per_second
+    and not is_in_fire
 }
 
 spec fn is_edge_tempered_to(shop: Smithy, degrees: Int) -> Bool {
