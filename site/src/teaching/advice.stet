@@ -34,6 +34,7 @@ type Advice =
   | warm_to_color
   | warm_again
   | lower
+  | too_fast
   | quench
   | harden_again
   | try_it
@@ -60,6 +61,7 @@ fn Advice.words(self, job: Job) -> Text {
     :warm_to_color => "Warm the shank in the flame, until the edge turns {job.temper.name}."
     :warm_again => "It's still brittle in places. Warm it again, all the way down in the flame."
     :lower => "Lower it all the way, so that the flame plays on the shank."
+    :too_fast => "It's heating too fast for its color."
     :quench => "That's the temper for {job.name}. Quench it!"
     :harden_again => "It's too soft for {job.name}. Harden it again, from the charcoal."
     :try_it => "The edge is right for {job.name}. Try it on the anvil."
@@ -115,6 +117,16 @@ fn advise(shop: Smithy) -> Advice {
     result == :quench
   }
 
+  // Any other edge that's past its heat is told that its color is behind, and only such an edge is.
+  spec is_too_fast = is_edge_past_its_heat(shop) and not has_color_or_will(shop)
+  claim if result == :too_fast { is_too_fast }
+  claim if is_too_fast
+      and is_edge_hard_enough(shop)
+      and not is_edge_wet(shop)
+      and not blow.strike(shop.chisel, shop.job).has(:dent) {
+    result == :too_fast
+  }
+
   // An edge that's past its color's heat is never sent for more, whatever the wheel has left of its
   // color.
   claim if is_edge_past_its_heat(shop) { result is not (:warm_to_color | :warm_again | :lower) }
@@ -126,7 +138,7 @@ fn advise(shop: Smithy) -> Advice {
     result != :lower
   }
 
-  around_edge = shop.tongs.station().medium_at(shop.place_of(edge))
+  around_edge = medium_at_edge(shop)
   if around_edge is :oil | :water and not is_cool(shop.chisel) { return :keep_in(around_edge) }
 
   // The edge is the first to take in carbon, and the first to lose it in the forge.
@@ -202,10 +214,12 @@ fn temper(shop: Smithy, hardened: Hardened) -> Advice {
   } else if is_cool(chisel) and not foreseen.has(:chip) {
     marks = shop.marks else return :try_it
     if marks.all(mark => mark == :sound) { :praise } else { :try_again }
-  } else if has_its_color(shop, hardened) {
+  } else if has_its_temper(shop, hardened) {
     // The rest can go on tempering only while the edge is too cool for its color to run.
     is_edge_safe = chisel.degrees(edge) < job.temper.from_degrees
-    if foreseen.has(:chip) and is_edge_safe { lower_or(shop, :warm_again) } else { :quench }
+    if foreseen.has(:chip) and is_edge_safe { return lower_or(shop, :warm_again) }
+    shows_color = Int(chisel.color(edge)) >= Int(job.temper)
+    if shows_color or is_fresh_from_wheel(shop) { :quench } else { :too_fast }
   } else if chisel.color(edge).from_degrees > hardened.temper {
     // This film is from before the edge hardened, and would hide the colors.
     if is_cool(chisel) { :polish } else { :cool_first }
@@ -227,13 +241,22 @@ fn is_too_soft(shop: Smithy, foreseen: [Mark]) -> Bool {
 }
 
 // Whether the edge has got as far as the job's color, and has had that color's heat since it set.
-// With heat to spare, it counts as there even while the wheel keeps it bright.
-fn has_its_color(shop: Smithy, hardened: Hardened) -> Bool {
+// With heat to spare, it has its temper whatever color it shows.
+fn has_its_temper(shop: Smithy, hardened: Hardened) -> Bool {
   wanted = shop.job.temper
   if shop.chisel.degrees(edge) >= wanted.from_degrees + regrowth_degrees { return true }
   extra = if shop.tongs.destination() == :wheel { regrowth_degrees } else { 0 }
   Int(shop.chisel.color(edge)) >= Int(wanted) and hardened.temper >= wanted.from_degrees + extra
 }
+
+// Whether the edge is at the wheel or left it within the last second, and isn't in a fire.
+fn is_fresh_from_wheel(shop: Smithy) -> Bool {
+  tick = shop.last_at_wheel else return false
+  shop.chisel.ticks - tick <= grain.ticks_per_second
+    and medium_at_edge(shop) is not (:charcoal | :forge)
+}
+
+fn medium_at_edge(shop: Smithy) -> Medium { shop.tongs.station().medium_at(shop.place_of(edge)) }
 
 // The thin edge cools long before the core. Until every cell is this cool, heat can creep back down
 // and temper it.

@@ -273,6 +273,17 @@ test "a polished chisel that's put in the forge doesn't get the call before its 
   expect heard.has("It's heating too fast for its color.")
 }
 
+test "an edge that's snatched from the forge doesn't get the call in the air either" {
+  var shop = hardened_and_polished(:granite)
+  spend(edit shop, 2, :water)
+  shop.carry_to(:forge)
+  wait_until(edit shop, now => now.chisel.degrees(edge) >= 150)
+  shop.lift()
+  wait_until(edit shop, now => now.surroundings()[edge] == :air)
+  expect next_step(shop) == "It's heating too fast for its color."
+  expect is_short_of_its_color(shop)
+}
+
 test "the call for a bright edge stands all the way from the wheel to the bath" {
   bath = each(Station.water, Station.oil)
   var shop = new_bar(:granite)
@@ -289,6 +300,29 @@ test "the call for a bright edge stands all the way from the wheel to the bath" 
   strike(edit shop)
   expect shop.chisel.color(edge) == :straw
   expect anvil_says(shop) == "It cuts granite without a mark."
+}
+
+test "the call stands on a level drag from the wheel to the water" {
+  (job, steps) = (Job.all[each(0..3)], each(1, 15, 30, 45, 60, 81, 120))
+  var shop = with_blade_dipped(job, 5)
+  spend(edit shop, 2, :wheel)
+  hold_high(edit shop, :wheel, 3)
+  wait_until(edit shop, is_called)
+  start = shop.tongs.goal
+  for step in 1..=steps + 60 {
+    drag(
+      edit shop,
+      start.mix(vec2(Station.water.x, start.y), F32(min(step, steps)) / F32(steps)),
+      1,
+    )
+    if shop.surroundings()[edge] == :water { return }
+
+    // More than a second late, the edge may really have gone too far.
+    is_spoiled = step > 60 and blow.hardness_at(shop.chisel, edge) < job.hardness
+    expect is_called(shop) == not is_spoiled
+  }
+
+  panic("it never reached the water")
 }
 
 test "an edge that's still black gets the call by its heat" {
