@@ -62,7 +62,8 @@ h1 {
 .readout dl { display: grid; grid-template-columns: repeat(3, 1fr); margin: 0.25rem 0; }
 .readout dt { font-size: 0.8rem; color: var(--muted-foreground); }
 .readout dd { margin: 0; font-size: 1.2rem; font-variant-numeric: tabular-nums; }
-.readout p { margin: 0; font-size: 0.8rem; }
+/* The longest reasons take two lines, and the close-up shouldn't jump when one comes. */
+.readout p { min-height: 2lh; margin: 0; font-size: 0.8rem; }
 
 .verdict { position: absolute; inset: 0.5rem 1rem auto; width: fit-content; margin: auto; padding: 0.3rem 1rem; font: clamp(0.85rem, 2cqw, 1.3rem) var(--font-heading); background: #3a100ce6; border: 1px solid #e0604a; border-radius: var(--radius); pointer-events: none; }
 .verdict.sound { background: #0e2c18e6; border-color: #5fbf7a; }
@@ -84,8 +85,8 @@ h1 {
 .chart polyline { fill: none; stroke: currentColor; stroke-width: 2; stroke-linejoin: round; vector-effect: non-scaling-stroke; }
 .chart .probe { color: #fff1cf; }
 .chart .core { color: #e8703d; }
-.chart .key { position: absolute; top: 0.1rem; right: 0.4rem; display: flex; gap: 0.75rem; font-size: 0.72rem; }
-.level { position: absolute; inset-inline: 0; padding-right: 0.4rem; translate: 0 -100%; font-size: 0.7rem; text-align: right; color: var(--muted-foreground); border-bottom: 1px dashed #4d4038; }
+.chart .key { position: absolute; bottom: 0.1rem; right: 0.4rem; display: flex; gap: 0.75rem; font-size: 0.72rem; }
+.level { position: absolute; inset-inline: 0; padding-right: 0.4rem; translate: 0 -100%; font-size: 0.7rem; line-height: 1.1; text-align: right; color: var(--muted-foreground); border-bottom: 1px dashed #4d4038; }
 
 @media (max-width: 56rem) {
   main { grid-template: "header" auto "stage" 56vw "guide" auto "inspector" 34rem "notebook" 16rem / minmax(0, 1fr); height: auto; }

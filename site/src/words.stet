@@ -1,10 +1,17 @@
 // What the page says about a cell and about a test blow.
 import ./rules/blow { Job, Mark }
 import ./rules/grain { Grain }
-import ./rules/shape
+import ./rules/shape { Cell }
 import ./rules/steel { Steel }
 
-pub fn describe(state: Grain) -> Text {
+// Why this cell is hard or soft, and then what's wrong with it.
+pub fn reason(chisel: Steel, cell: Cell) -> Text {
+  state = chisel.grains[cell]
+  flaw = if chisel.is_overheated(cell) and state is :hot { " It's overheated." } else { "" }
+  "{describe(state)}{flaw}"
+}
+
+fn describe(state: Grain) -> Text {
   match state {
     :soft(:never_hot) => "Soft: it has never been hot enough."
     :soft(:too_slow) => "Soft: it cooled too slowly."

@@ -47,7 +47,7 @@ view Readout() {
         <dt>"Hardness"</dt><dd>"{blow.hardness_at(session.shop.chisel, session.probe)} HV"</dd>
       </div>
     </dl>
-    <p>{words.describe(session.shop.chisel.grains[session.probe])}</p>
+    <p>{words.reason(session.shop.chisel, session.probe)}</p>
   </div>
 }
 

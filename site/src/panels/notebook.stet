@@ -3,6 +3,7 @@ import extra/data_table { column }
 import widgets/tabs
 import ../records
 import ../rules/grain
+import ../rules/overheating
 import ../rules/shape
 import ../session
 
@@ -44,6 +45,9 @@ expect points([0, 550, 1100]) == "0,100.0 1,50.0 2,0.0"
 
 view Chart() {
   <div class="chart">
+    <span class="level" style.top="{depth(overheating.too_hot)}%">
+      "{overheating.too_hot.with_commas()} °C, too hot"
+    </span>
     <span class="level" style.top="{depth(grain.critical)}%">
       "{grain.critical} °C, hot enough"
     </span>

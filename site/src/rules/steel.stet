@@ -3,6 +3,7 @@ import ./film { Film }
 import ./grain { Grain, critical, sets_at }
 import ./history { Reading, grain_after }
 import ./medium { Medium }
+import ./overheating
 import ./shape { Cell, cell_count }
 import ./stock { Stock, per_degree }
 
@@ -25,6 +26,7 @@ pub type Steel {
   pub readonly carbon: Stock,
   pub readonly grains: List<Grain>,
   pub readonly films: List<Film>,
+  pub readonly ticks_too_hot: List<Int>,
   pub readonly ticks: Int = 0,
   pub readonly histories: ProofOnly<List<List<Reading>>>,
 }
@@ -34,6 +36,10 @@ pub type Steel {
   }
   // Each grain is what its cell's whole history has made it.
   claim every cell in 0..cell_count { @grains[cell] == grain_after(@histories[cell]) }
+  // Each cell knows how long it has been too hot in its latest heat.
+  claim @ticks_too_hot.size == cell_count and every cell in 0..cell_count {
+    @ticks_too_hot[cell] == overheating.in_latest_heat(@histories[cell])
+  }
   // Whatever changes the steel adds the truth to each history, and rewrites none of it.
   claim every method {
     every cell in 0..cell_count {
@@ -65,6 +71,7 @@ pub fn Steel.new() -> Steel {
     carbon: Stock(mild_carbon),
     grains: List.filled(cell_count, Grain.soft(:never_hot)),
     films: List.filled(cell_count, 0),
+    ticks_too_hot: List.filled(cell_count, 0),
     histories: proof_only(range_list(0, cell_count).map(_ => [])),
   }
 }
@@ -72,6 +79,12 @@ pub fn Steel.new() -> Steel {
 pub fn Steel.degrees(self, cell: Cell) -> Int { @heat.amounts[cell] / per_degree }
 
 pub fn Steel.color(self, cell: Cell) -> film.Color { film.color(@films[cell]) }
+
+pub fn Steel.is_overheated(self, cell: Cell) -> Bool {
+  claim result == (overheating.in_latest_heat(@histories[cell]) >= 5 * grain.ticks_per_second)
+
+  @ticks_too_hot[cell] >= overheating.overheated_ticks
+}
 
 pub fn Steel.tick(edit self, around: Surroundings) {
   // The books are never balanced by rewriting what was there at the start.
@@ -102,6 +115,7 @@ pub fn Steel.tick(edit self, around: Surroundings) {
     }
 
     heat = @heat.amounts[cell]
+    @ticks_too_hot[cell] = overheating.after(@ticks_too_hot[cell], @grains[cell], heat / per_degree)
     @grains[cell] = @grains[cell].after(heat / per_degree, @carbon.amounts[cell])
     @films[cell] = film.after(@films[cell], heat, around[cell])
   }
@@ -174,6 +188,7 @@ pub spec fn some_steel() -> Steel {
     carbon: stock.some_stock(),
     grains: range_list(0, cell_count).map(_ => Grain.soft(:never_hot)),
     films: range_list(0, cell_count).map(_ => 0),
+    ticks_too_hot: range_list(0, cell_count).map(_ => 0),
     histories: range_list(0, cell_count).map(_ => []),
   }
 }

@@ -71,6 +71,13 @@ pub fn wait_steps(edit shop: Smithy, steps: Int) {
   for _ in 0..steps { shop.step() }
 }
 
+// A new bar for granite, after this many seconds at each of these stations.
+pub fn after_visits(visits: [(Station, Int)]) -> Smithy {
+  var shop = Smithy()
+  for (stop, seconds) in visits { spend(edit shop, seconds, stop) }
+  shop
+}
+
 pub fn hardened(job: Job) -> Smithy {
   var shop = Smithy()
   shop.choose(job)
