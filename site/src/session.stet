@@ -48,6 +48,10 @@ task begin_first_lesson { watch(:straw) }
 pub fn step() {
   // Colors never run backward, unless the smith has gone on to another lesson with another bar.
   claim smithy.keeps_colors(old @shop.chisel, @shop) or @teacher?.lesson != old @teacher?.lesson
+
+  // Nor does a crack ever go from the same bar.
+  claim steel.keeps_cracks(old @shop.chisel, @shop.chisel)
+    or @teacher?.lesson != old @teacher?.lesson
   claim if old @is_paused { identical(@shop, old @shop) }
 
   // No chisel leaves the anvil cut open.
@@ -66,6 +70,8 @@ pub fn step() {
 
 fn work() {
   claim smithy.keeps_colors(old @shop.chisel, @shop) or @teacher?.lesson != old @teacher?.lesson
+  claim steel.keeps_cracks(old @shop.chisel, @shop.chisel)
+    or @teacher?.lesson != old @teacher?.lesson
 
   go_on_with_lesson()
   @shop.step()

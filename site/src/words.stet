@@ -7,8 +7,9 @@ import ./rules/steel { Steel }
 // Why this cell is hard or soft, and then what's wrong with it.
 pub fn reason(chisel: Steel, cell: Cell) -> Text {
   state = chisel.grains[cell]
-  flaw = if chisel.is_overheated(cell) and state is :hot { " It's overheated." } else { "" }
-  "{describe(state)}{flaw}"
+  if chisel.is_cracked(cell) { return "{describe(state)} It's cracked." }
+  if chisel.is_overheated(cell) and state is :hot { return "{describe(state)} It's overheated." }
+  describe(state)
 }
 
 fn describe(state: Grain) -> Text {

@@ -16,6 +16,12 @@ const conduction_rate = 1700
 const ticks_per_seep = 12
 const seep_rate = 210
 
+// With this much carbon, the core is no longer lean, and can't give as the skin sets around it.
+const rich_core = 3500
+
+// Why a cell first cracked. If both were so, it's put down to overheating.
+pub type Crack = overheated | no_lean_core
+
 // The medium at each cell's place in the smithy.
 pub type Surroundings = List<Medium> where it.size == cell_count
 
@@ -27,6 +33,7 @@ pub type Steel {
   pub readonly grains: List<Grain>,
   pub readonly films: List<Film>,
   pub readonly ticks_too_hot: List<Int>,
+  pub readonly cracks: List<Crack?>,
   pub readonly ticks: Int = 0,
   pub readonly histories: ProofOnly<List<List<Reading>>>,
 }
@@ -40,12 +47,21 @@ pub type Steel {
   claim @ticks_too_hot.size == cell_count and every cell in 0..cell_count {
     @ticks_too_hot[cell] == overheating.in_latest_heat(@histories[cell])
   }
+  claim @cracks.size == cell_count
+  // Nothing mends a crack, or changes its cause.
+  claim every method { keeps_cracks(old self, self) }
   // Whatever changes the steel adds the truth to each history, and rewrites none of it.
   claim every method {
     every cell in 0..cell_count {
       @histories[cell] == old @histories[cell] + [reading(@heat, @carbon, cell)]
     }
   }
+
+pub spec fn keeps_cracks(before: Steel, after: Steel) -> Bool {
+  every cell in 0..cell_count {
+    before.cracks[cell] is none or after.cracks[cell] == before.cracks[cell]
+  }
+}
 
 spec fn reading(heat: Stock, carbon: Stock, cell: Cell) -> Reading {
   Reading { degrees: heat.amounts[cell] / per_degree, carbon: carbon.amounts[cell] }
@@ -64,6 +80,7 @@ spec fn agrees(state: Grain, degrees: Int, carbon: Int) -> Bool {
 pub fn Steel.new() -> Steel {
   claim every grain in result.grains { grain == :soft(:never_hot) }
   claim every past in result.histories { past.size == 0 }
+  claim every crack in result.cracks { crack is none }
 
   prove grain_after([]) == :soft(:never_hot)
   Steel {
@@ -72,6 +89,7 @@ pub fn Steel.new() -> Steel {
     grains: List.filled(cell_count, Grain.soft(:never_hot)),
     films: List.filled(cell_count, 0),
     ticks_too_hot: List.filled(cell_count, 0),
+    cracks: List.filled(cell_count, none),
     histories: proof_only(range_list(0, cell_count).map(_ => [])),
   }
 }
@@ -86,10 +104,13 @@ pub fn Steel.is_overheated(self, cell: Cell) -> Bool {
   @ticks_too_hot[cell] >= overheating.overheated_ticks
 }
 
+pub fn Steel.is_cracked(self, cell: Cell) -> Bool { @cracks[cell] is not none }
+
 pub fn Steel.tick(edit self, around: Surroundings) {
   // The books are never balanced by rewriting what was there at the start.
   claim @heat.opening == old @heat.opening and @carbon.opening == old @carbon.opening
 
+  claim @ticks == old @ticks + 1
   claim is_fairly_booked(old @heat, @heat, around)
   claim is_fairly_booked(old @carbon, @carbon, around)
   claim only_charcoal_adds(old @carbon, @carbon)
@@ -106,6 +127,14 @@ pub fn Steel.tick(edit self, around: Surroundings) {
 
   claim every cell in 0..cell_count { around[cell] == :wheel or @films[cell] >= old @films[cell] }
 
+  // A whole cell cracks just when the rule says, and remembers whether it was overheated then.
+  claim every cell in 0..cell_count {
+    if not (old self).is_cracked(cell) {
+      @is_cracked(cell) == must_crack(old self, self, cell, around[cell])
+        and (@cracks[cell] == :overheated) == (@is_cracked(cell) and @is_overheated(cell))
+    }
+  }
+
   conduct(edit @heat, around)
   if @ticks % ticks_per_seep == 0 { seep(edit @carbon, @grains, around) }
   @ticks += 1
@@ -115,14 +144,34 @@ pub fn Steel.tick(edit self, around: Surroundings) {
     }
 
     heat = @heat.amounts[cell]
+    was_hard = @grains[cell] is :hard(_)
     @ticks_too_hot[cell] = overheating.after(@ticks_too_hot[cell], @grains[cell], heat / per_degree)
     @grains[cell] = @grains[cell].after(heat / per_degree, @carbon.amounts[cell])
     @films[cell] = film.after(@films[cell], heat, around[cell])
+    sets_in_water = around[cell] == :water and not was_hard and @grains[cell] is :hard(_)
+    if sets_in_water and @cracks[cell] is none and shape.skin.has(cell) {
+      @cracks[cell] = crack_on_setting(@ticks_too_hot[cell], @carbon.amounts[shape.core])
+    }
   }
 
   @histories = proof_only(
     range_list(0, cell_count).map(cell => @histories[cell] + [reading(@heat, @carbon, cell)])
   )
+}
+
+// What water does to a cell of the skin as it sets hard.
+fn crack_on_setting(ticks_too_hot: Int, core_carbon: Int) -> Crack? {
+  if ticks_too_hot >= overheating.overheated_ticks { return :overheated }
+  if core_carbon >= rich_core { :no_lean_core } else { none }
+}
+
+// The rule of cracking, for the tick that made `after` of `before`.
+spec fn must_crack(before: Steel, after: Steel, cell: Cell, touching: Medium) -> Bool {
+  shape.skin.has(cell)
+    and touching == :water
+    and before.grains[cell] is not :hard(_)
+    and after.grains[cell] is :hard(_)
+    and (after.is_overheated(cell) or after.carbon.amounts[shape.core] >= 3500)
 }
 
 // The rule of hardening holds of each cell of any chisel that the page could have.
@@ -189,6 +238,7 @@ pub spec fn some_steel() -> Steel {
     grains: range_list(0, cell_count).map(_ => Grain.soft(:never_hot)),
     films: range_list(0, cell_count).map(_ => 0),
     ticks_too_hot: range_list(0, cell_count).map(_ => 0),
+    cracks: range_list(0, cell_count).map(_ => none),
     histories: range_list(0, cell_count).map(_ => []),
   }
 }

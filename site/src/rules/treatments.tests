@@ -1,7 +1,7 @@
 // Ways to treat a whole chisel at once, which several files of tests share.
 import ./grain { ticks_per_second }
 import ./medium { Medium }
-import ./shape
+import ./shape { Cell }
 import ./steel { Steel }
 
 pub fn soak(edit chisel: Steel, medium: Medium, seconds: Int) {
@@ -18,3 +18,7 @@ pub fn packed_and_cooled(medium: Medium, seconds: Int) -> Steel {
 }
 
 pub fn hard_cells(chisel: Steel) -> Int { chisel.grains.count(grain => grain is :hard(_)) }
+
+pub fn cracked_cells(chisel: Steel) -> List<Cell> {
+  List.filled_by(shape.cell_count, cell => Cell(cell)).filter(cell => chisel.is_cracked(cell))
+}

@@ -59,6 +59,10 @@ spec fn Smithy.polishes(self, cell: Cell) -> Bool {
   @tongs.station() == :wheel and station.is_on_wheel(@place_of(cell))
 }
 
+spec fn Smithy.is_under_water(self, cell: Cell) -> Bool {
+  @tongs.station() == :water and @place_of(cell).y > station.fill_y
+}
+
 pub fn Smithy.new() -> Smithy { Smithy { chisel: Steel(), tongs: Tongs() } }
 
 // Starts again with a new bar, which waits above the charcoal.
@@ -104,6 +108,8 @@ pub fn Smithy.surroundings(self) -> Surroundings {
     if result[cell] == :wheel { @polishes(cell) }
   }
 
+  claim every cell in 0..shape.cell_count { (result[cell] == :water) == @is_under_water(cell) }
+
   // However the chisel is held or moved, its last 16 rows get the flame's heat only from the shank.
   claim every cell in 0..shape.cell_count {
     if result[cell] == :flame { shape.sites[cell].row < shape.rows - 16 }
@@ -123,6 +129,12 @@ pub fn Smithy.boil(self) -> F32 {
 
 pub fn Smithy.step(edit self) {
   claim keeps_colors(old @chisel, self)
+
+  // No step mends a crack, and none cracks a cell that isn't under the water.
+  claim steel.keeps_cracks(old @chisel, @chisel)
+  claim every cell in 0..shape.cell_count {
+    if @chisel.is_cracked(cell) and not (old @chisel).is_cracked(cell) { @is_under_water(cell) }
+  }
 
   // Marks come only as the hammer lands, from the steel as it is then, and only last on the anvil.
   claim if not @tongs.is_on_anvil() { @marks is none }
@@ -146,7 +158,12 @@ pub fn Smithy.step(edit self) {
 
   @tongs.step(step_seconds)
   around = @surroundings()
-  for _ in 0..ticks_per_second / steps_per_second { @chisel.tick(around) }
+  for done in 0..ticks_per_second / steps_per_second {
+    invariant @chisel.ticks == old @chisel.ticks + done
+
+    @chisel.tick(around)
+  }
+
   if @tongs.is_down_at_wheel() { @last_at_wheel = @chisel.ticks }
   @work_hammer()
 }
