@@ -2,6 +2,7 @@
 import ../rules/blow { Job, Mark }
 import ../rules/grain { Hardened, Softness }
 import ../rules/medium { Medium }
+import ../rules/overheating
 import ../rules/shape { core, edge }
 import ../rules/steel { Steel }
 import ../rules/stock { per_degree }
@@ -20,6 +21,10 @@ const behind_edge =
 // The edge is polished once more as it leaves the wheel. With this much heat to spare, its color
 // comes back on the way to the bath.
 const regrowth_degrees = 10
+
+// The warning about water comes well before the danger, so that there's time to heed it.
+const risky_ticks = overheating.overheated_ticks / 2
+const risky_core = 3000
 
 type Advice =
   | pack
@@ -42,21 +47,29 @@ type Advice =
   | praise
 
 pub fn next_step(shop: Smithy) -> Text {
-  step = advise(shop).words(shop.job)
+  claim if is_water_risky(shop.chisel) { result.ends_with(" Water may crack it.") }
+
+  advice = advise(shop)
+  step = if is_water_risky(shop.chisel) {
+    "{advice.words(shop.job, baths: "oil")} Water may crack it."
+  } else {
+    advice.words(shop.job)
+  }
+
   if shop.marks is some(marks) and damage(marks) is some(report) { "{report} {step}" } else { step }
 }
 
-fn Advice.words(self, job: Job) -> Text {
+fn Advice.words(self, job: Job, baths: Str = "oil or water") -> Text {
   match self {
     :pack => "The blade needs carbon. Pack it in the charcoal."
     :soak_longer => "It's hot enough, but the blade needs a longer soak in the charcoal."
     :reheat(:too_slow) => "It cooled too slowly. Heat it in the forge, and then quench it."
     :reheat(_) => "It has its carbon. Heat it in the forge, and then quench it."
     :heat_through(fire) => "The edge is hot, but the core needs longer in the {fire.name}."
-    :plunge => "That's enough carbon, and enough heat. Plunge it in oil or water."
+    :plunge => "That's enough carbon, and enough heat. Plunge it in {baths}."
     :hurry => "It's losing its heat. It has to cool fast now, or it won't harden."
     :keep_in(bath) => "Keep it in the {bath.name}, until it's cool right through."
-    :cool_first => "The edge is hard, but the rest is still hot. Cool it in oil or water."
+    :cool_first => "The edge is hard, but the rest is still hot. Cool it in {baths}."
     :polish => "The edge is hard, but brittle. Now polish it on the wheel, so that the colors show."
     :warm_to_color => "Warm the shank in the flame, until the edge turns {job.temper.name}."
     :warm_again => "It's still brittle in places. Warm it again, all the way down in the flame."
@@ -254,6 +267,22 @@ fn is_fresh_from_wheel(shop: Smithy) -> Bool {
   tick = shop.last_at_wheel else return false
   shop.chisel.ticks - tick <= grain.ticks_per_second
     and medium_at_edge(shop) is not (:charcoal | :forge)
+}
+
+fn is_water_risky(chisel: Steel) -> Bool {
+  // Some cell of the skin has yet to set, and either it has had 2.5 seconds at 1,000 degrees in its
+  // latest heat, or the core has 0.30% carbon.
+  claim result == any cell in shape.skin {
+    chisel.grains[cell] is :hot | :cooling(_)
+      and (2 * overheating.in_latest_heat(chisel.histories[cell]) >= 5 * grain.ticks_per_second
+        or chisel.carbon.amounts[core] >= 3000)
+  }
+
+  is_core_rich = chisel.carbon.amounts[core] >= risky_core
+  shape.skin.any(cell => {
+    is_unset = chisel.grains[cell] is :hot | :cooling(_)
+    is_unset and (is_core_rich or chisel.ticks_too_hot[cell] >= risky_ticks)
+  })
 }
 
 fn medium_at_edge(shop: Smithy) -> Medium { shop.tongs.station().medium_at(shop.place_of(edge)) }

@@ -489,5 +489,6 @@ test "an edge that has lost its carbon in the forge goes back to the charcoal" {
   spend(edit shop, 16, :charcoal)
   spend(edit shop, 12, :forge)
   expect shop.chisel.carbon.amounts[edge] < 7000
-  expect next_step(shop) == "It's hot enough, but the blade needs a longer soak in the charcoal."
+  expect next_step(shop)
+    == "It's hot enough, but the blade needs a longer soak in the charcoal. Water may crack it."
 }

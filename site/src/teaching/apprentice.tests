@@ -58,6 +58,7 @@ pub fn Apprentice.follow(self, edit shop: Smithy, pace: Pace? = none) -> List<Te
 fn Apprentice.station_named(self, words: Str) -> Station? {
   if words.contains("Keep it in") { return none }
   if words.contains("oil or water") { return @plunges_in.stop }
+  if words.contains("Quench it! Water may crack it.") { return :oil }
   if words.contains("Quench it!") { return @quenches_in.stop }
   Station.all.first_where(stop => words.contains(stop.name))
 }
