@@ -49,6 +49,11 @@ test "a figure for carbon is enough to harden just when the cell's carbon is" {
 pub fn verdict(marks: [Mark], job: Job) -> Text {
   claim result.starts_with("It cuts") == every mark in marks { mark == :sound }
 
+  cracks = marks.count(mark => mark == :crack)
+  if cracks > 0 {
+    return "On {job.name}, it would snap: {cracks.with_noun("cell is", "cells are")} cracked."
+  }
+
   chips = marks.count(mark => mark == :chip)
   dents = marks.count(mark => mark == :dent)
   match (chips, dents) {
@@ -65,6 +70,9 @@ expect verdict([:chip, :sound], :iron) == "On iron, 1 cell would chip (red)."
 expect verdict([:dent, :chip, :dent], :oak)
   == "On oak, 1 would chip (red) and 2 would dent (yellow)."
 
+expect verdict([:chip, :crack, :dent], :iron) == "On iron, it would snap: 1 cell is cracked."
+expect verdict([:crack, :sound, :crack], :oak) == "On oak, it would snap: 2 cells are cracked."
+
 pub data Banner { text: Text, is_pass: Bool }
 
 // What the anvil says of a chisel that got these marks, and may have changed since.
@@ -74,6 +82,9 @@ pub fn banner(marks: [Mark], chisel: Steel, job: Job) -> Banner {
     == ((every mark in marks { mark == :sound })
       and (every mark in blow.strike(chisel, job) { mark == :sound }))
   claim result.text.starts_with("It cuts") == result.is_pass
+
+  // A cracked chisel never passes, whatever marks it's given.
+  claim if result.is_pass { chisel.is_whole() }
 
   was_sound = marks.all(mark => mark == :sound)
   is_sound = blow.strike(chisel, job).all(mark => mark == :sound)
@@ -85,9 +96,10 @@ pub fn banner(marks: [Mark], chisel: Steel, job: Job) -> Banner {
   Banner { text, is_pass: was_sound and is_sound }
 }
 
-// What a blow did and where, with the dents first. This is none if it left no mark.
+// What a blow did and where, with the dents first. A crack is the water's doing, and isn't told
+// here.
 pub fn damage(marks: [Mark]) -> Text? {
-  claim (result is none) == every mark in marks { mark == :sound }
+  claim (result is none) == every mark in marks { mark is :sound | :crack }
 
   match (parts_with(marks, :dent), parts_with(marks, :chip)) {
     (some(dented), some(chipped)) => "The {dented} dented, and the {chipped} chipped."

@@ -11,7 +11,7 @@ pub table Job | label: Str | hardness: Int | toughness: Int | temper: Color {
   oak         | "Oak"      | 635           | 56             | :blue
 }
 
-pub type Mark = sound | chip | dent
+pub type Mark = sound | chip | dent | crack
 
 // The hammer jars this many rows of the head, which need this much toughness.
 pub const head_rows = 3
@@ -25,17 +25,22 @@ pub fn strike(chisel: Steel, job: Job) -> List<Mark> {
     if result[cell] == :chip { chisel.grains[cell] is :hard(_) }
   }
 
-  // A cell chips just when it's too brittle for its row.
-  claim every cell in 0..cell_count { (result[cell] == :chip) == is_too_brittle(chisel, cell, job) }
+  // Whatever the job, the cracked cells are marked as that, and no others are.
+  claim every cell in 0..cell_count { (result[cell] == :crack) == chisel.is_cracked(cell) }
 
-  // A row that's too weak dents wherever it doesn't chip, and no other row dents.
+  // Any other cell chips just when it's too brittle for its row.
+  claim every cell in 0..cell_count {
+    (result[cell] == :chip) == (is_too_brittle(chisel, cell, job) and not chisel.is_cracked(cell))
+  }
+
+  // A row that's too weak dents wherever it doesn't chip and isn't cracked, and no other row dents.
   claim every cell in 0..cell_count {
     (result[cell] == :dent)
-      == (is_too_weak(chisel, shape.sites[cell].row, job) and result[cell] != :chip)
+      == (is_too_weak(chisel, shape.sites[cell].row, job) and result[cell] is not (:chip | :crack))
   }
 
   // So an edge that's too brittle for the job, or too soft for it, is never passed as sound.
-  claim if toughness(chisel.grains[edge]) < job.toughness { result[edge] == :chip }
+  claim if toughness(chisel.grains[edge]) < job.toughness { result[edge] is :chip | :crack }
   claim if max(hardness_at(chisel, edge - 1), hardness_at(chisel, edge)) < job.hardness {
     result[edge] != :sound
   }
@@ -44,7 +49,9 @@ pub fn strike(chisel: Steel, job: Job) -> List<Mark> {
   yields = List.filled_by(shape.rows, row => row_yields(chisel, row, job))
   List.filled_by(cell_count, cell => {
     row = shape.sites[cell].row
-    if toughness(chisel.grains[cell]) < shock(row, job) {
+    if chisel.is_cracked(cell) {
+      Mark.crack
+    } else if toughness(chisel.grains[cell]) < shock(row, job) {
       Mark.chip
     } else if yields[row] {
       Mark.dent

@@ -34,3 +34,14 @@ test "straw suits granite, purple suits iron, blue suits oak, and gray suits not
 test "a well tempered chisel has no mark anywhere" {
   expect strike(tempered(225), :granite).all(mark => mark == :sound)
 }
+
+test "cracks take the place of chips and dents for every job, and leave the other marks alone" {
+  var chisel = Steel()
+  soak(edit chisel, :charcoal, 50)
+  soak(edit chisel, :water, 4)
+  for job in Job.all {
+    marks = strike(chisel, job)
+    for cell, mark in marks { expect (mark == :crack) == shape.skin.has(cell) }
+    expect marks[shape.columns + 1] == :chip and marks[shape.core] == :sound
+  }
+}

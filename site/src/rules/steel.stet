@@ -106,6 +106,17 @@ pub fn Steel.is_overheated(self, cell: Cell) -> Bool {
 
 pub fn Steel.is_cracked(self, cell: Cell) -> Bool { @cracks[cell] is not none }
 
+// Why the chisel is cracked, or none if it's whole. One overheated cell is enough for that cause.
+pub fn Steel.crack(self) -> Crack? {
+  claim (result is none) == @is_whole()
+  claim (result == :overheated) == any cell in 0..cell_count { @cracks[cell] == :overheated }
+
+  if @cracks.has(:overheated) { return :overheated }
+  if @cracks.has(:no_lean_core) { :no_lean_core } else { none }
+}
+
+pub spec fn Steel.is_whole(self) -> Bool { every cell in 0..cell_count { not @is_cracked(cell) } }
+
 pub fn Steel.tick(edit self, around: Surroundings) {
   // The books are never balanced by rewriting what was there at the start.
   claim @heat.opening == old @heat.opening and @carbon.opening == old @carbon.opening

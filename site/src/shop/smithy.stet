@@ -33,6 +33,10 @@ pub type Smithy {
   claim if @marks is some(marks) {
     @struck is some(then) and is_same_bar(then, @chisel) and marks == blow.strike(then, @job)
   }
+  // Each crack that they show is still there.
+  claim if @marks is some(marks) {
+    every cell in 0..shape.cell_count { marks[cell] != :crack or @chisel.is_cracked(cell) }
+  }
   // Only time changes the steel, short of taking a new bar.
   claim every method except [step, take_new_bar] { identical(@chisel, old @chisel) }
   claim every method except [step, take_new_bar] { @last_at_wheel == old @last_at_wheel }

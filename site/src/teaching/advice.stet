@@ -4,7 +4,7 @@ import ../rules/grain { Hardened, Softness }
 import ../rules/medium { Medium }
 import ../rules/overheating
 import ../rules/shape { core, edge }
-import ../rules/steel { Steel }
+import ../rules/steel { Crack, Steel }
 import ../rules/stock { per_degree }
 import ../shop/smithy { Smithy }
 import ../shop/station { Station }
@@ -45,11 +45,17 @@ type Advice =
   | try_it
   | try_again
   | praise
+  | give_up(Crack)
 
 pub fn next_step(shop: Smithy) -> Text {
-  claim if is_water_risky(shop.chisel) { result.ends_with(" Water may crack it.") }
+  // From the first crack, nothing is said but why it cracked.
+  claim if shop.chisel.crack() is some(cause) { result == Advice.give_up(cause).words(shop.job) }
+  claim if shop.chisel.is_whole() and is_water_risky(shop.chisel) {
+    result.ends_with(" Water may crack it.")
+  }
 
   advice = advise(shop)
+  if advice is :give_up(_) { return advice.words(shop.job) }
   step = if is_water_risky(shop.chisel) {
     "{advice.words(shop.job, baths: "oil")} Water may crack it."
   } else {
@@ -80,10 +86,18 @@ fn Advice.words(self, job: Job, baths: Str = "oil or water") -> Text {
     :try_it => "The edge is right for {job.name}. Try it on the anvil."
     :try_again => "Its own heat has tempered it since. Lift it, and try the anvil again."
     :praise => "The edge held. Test it on something else, or take a new bar."
+    :give_up(:overheated) => "It cracked in the water, because it was overheated. Take a new bar."
+    :give_up(:no_lean_core) =>
+      "It cracked in the water, because it had no lean core left. Take a new bar."
   }
 }
 
 fn advise(shop: Smithy) -> Advice {
+  // The smith gives up on just a cracked chisel, and so never praises one.
+  spec is_whole = shop.chisel.is_whole()
+  claim (result is :give_up(_)) == not is_whole
+  claim if result == :praise { is_whole }
+
   // A chisel is praised only after a blow that marked none of its cells.
   claim if result == :praise {
     shop.marks is some(marks) and every mark in marks { mark == :sound }
@@ -102,7 +116,7 @@ fn advise(shop: Smithy) -> Advice {
   }
 
   // A hot chisel is kept in its bath, and is never sent to the wheel or the anvil, or praised.
-  claim if is_edge_wet(shop) and not has_cooled(shop.chisel) { result is :keep_in(_) }
+  claim if is_whole and is_edge_wet(shop) and not has_cooled(shop.chisel) { result is :keep_in(_) }
   claim if result is :polish | :try_it | :try_again | :praise { has_cooled(shop.chisel) }
 
   // The plunge is called only when it could harden the edge, and the core is red hot too.
@@ -122,7 +136,8 @@ fn advise(shop: Smithy) -> Advice {
   }
 
   // The call does come while such an edge is that hot, unless a blow would dent the chisel anyway.
-  claim if has_color_or_will(shop)
+  claim if is_whole
+      and has_color_or_will(shop)
       and shop.chisel.degrees(edge) >= heat_of_the_call(shop)
       and is_edge_hard_enough(shop)
       and not is_edge_wet(shop)
@@ -133,7 +148,8 @@ fn advise(shop: Smithy) -> Advice {
   // Any other edge that's past its heat is told that its color is behind, and only such an edge is.
   spec is_too_fast = is_edge_past_its_heat(shop) and not has_color_or_will(shop)
   claim if result == :too_fast { is_too_fast }
-  claim if is_too_fast
+  claim if is_whole
+      and is_too_fast
       and is_edge_hard_enough(shop)
       and not is_edge_wet(shop)
       and not blow.strike(shop.chisel, shop.job).has(:dent) {
@@ -151,6 +167,7 @@ fn advise(shop: Smithy) -> Advice {
     result != :lower
   }
 
+  if shop.chisel.crack() is some(cause) { return :give_up(cause) }
   around_edge = medium_at_edge(shop)
   if around_edge is :oil | :water and not is_cool(shop.chisel) { return :keep_in(around_edge) }
 

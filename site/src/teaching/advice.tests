@@ -2,7 +2,9 @@ import shading { vec2 }
 import ../shop/station { Station }
 import ../shop/tongs { carry_y }
 import ../words { verdict }
-import ./apprentice { Apprentice, Bath, Pace, drag, hardened, spend, wait_steps, wait_until }
+import ./apprentice {
+  Apprentice, Bath, Pace, after_visits, drag, hardened, spend, wait_steps, wait_until,
+}
 
 fn new_bar(job: Job) -> Smithy {
   var shop = Smithy()
@@ -437,6 +439,47 @@ test "only praise says that the chisel held" (advice: Advice, job: Job) {
   expect advice.words(job).contains("held") == (advice == :praise)
 }
 
+const was_overheated = "It cracked in the water, because it was overheated. Take a new bar."
+
+const had_no_lean_core =
+  "It cracked in the water, because it had no lean core left. Take a new bar."
+
+test "from its first crack, an overheated chisel gets the same words until there's a new bar" {
+  var shop = after_visits([(:charcoal, 14), (:forge, 10)])
+  shop.carry_to(:water)
+  wait_until(edit shop, now => now.chisel.cracks.any(crack => crack is not none))
+  expect shop.chisel.degrees(core) > 780 and next_step(shop) == was_overheated
+  spend(edit shop, 6, :water)
+  strike(edit shop)
+  expect anvil_says(shop) == "On granite, it would snap: 144 cells are cracked."
+  expect next_step(shop) == was_overheated
+  for (stop, seconds) in [(Station.wheel, 3), (Station.charcoal, 10), (Station.oil, 12)] {
+    spend(edit shop, seconds, stop)
+    expect next_step(shop) == was_overheated
+  }
+
+  shop.choose(:oak)
+  strike(edit shop)
+  expect anvil_says(shop) == "On oak, it would snap: 144 cells are cracked."
+  shop.take_new_bar()
+  expect next_step(shop) == "The blade needs carbon. Pack it in the charcoal."
+}
+
+test "a chisel that was soaked right through keeps that reason, even if it's overheated later" {
+  var shop = after_visits([(:charcoal, 50), (:water, 6)])
+  expect next_step(shop) == had_no_lean_core
+  spend(edit shop, 15, :forge)
+  spend(edit shop, 6, :water)
+  expect shop.chisel.is_overheated(edge) and shop.chisel.grains[edge] is :hard(_)
+  expect next_step(shop) == had_no_lean_core
+}
+
+test "one overheated cell among the cracked ones is enough for that reason" {
+  shop = after_visits([(:charcoal, 50), (:forge, 6), (:water, 6)])
+  expect (shop.chisel.cracks[edge], shop.chisel.cracks[shape.flank]) == (:overheated, :no_lean_core)
+  expect next_step(shop) == was_overheated
+}
+
 type Presses = Int where 0 <= it <= 8
 type Seconds = Int where 1 <= it <= 15
 data Visit { stop: Station, presses: Presses, seconds: Seconds }
@@ -447,6 +490,18 @@ test "whatever was done to a chisel, the smith reports its marks, and leads on t
   visits: [Visit; 3],
   pupil: Apprentice,
 ) {
+  expect_report_and_remedy(job, hardened_in, visits, pupil)
+}
+
+// Drawn visits seldom crack a chisel.
+test "the way from a cracked chisel to a sound one is by a new bar" {
+  visits = [(Station.charcoal, 14), (Station.forge, 10), (Station.water, 6)].map(
+    ((stop, seconds)) => Visit { stop, presses: 0, seconds }
+  )
+  expect_report_and_remedy(Job.all[each(0..3)], none, visits, Apprentice(:water, 60))
+}
+
+fn expect_report_and_remedy(job: Job, hardened_in: Bath?, visits: [Visit], pupil: Apprentice) {
   var shop = new_bar(job)
   if hardened_in is some(bath) {
     spend(edit shop, 12, :charcoal)
@@ -463,9 +518,13 @@ test "whatever was done to a chisel, the smith reports its marks, and leads on t
   marks = shop.marks else panic("it has just been struck")
   words = next_step(shop)
   report = words.cut('.').0
-  expect report.contains("dented") == marks.has(:dent)
-  expect report.contains("chipped") == marks.has(:chip)
-  if marks.any(mark => mark != :sound) {
+  is_cracked = marks.has(:crack)
+  expect report.contains("dented") == (marks.has(:dent) and not is_cracked)
+  expect report.contains("chipped") == (marks.has(:chip) and not is_cracked)
+  if is_cracked {
+    expect words == was_overheated or words == had_no_lean_core
+    shop.take_new_bar()
+  } else if marks.any(mark => mark != :sound) {
     expect not words.contains("held")
     expect report.contains("head") == marks[..3 * shape.columns].any(mark => mark != :sound)
     expect report.contains("blade") == marks[3 * shape.columns..].any(mark => mark != :sound)

@@ -33,6 +33,7 @@ pub fn Apprentice.follow(self, edit shop: Smithy, pace: Pace? = none) -> List<Te
     if heard.last() != words {
       heard.push(words)
       if words.contains("held") { return heard }
+      if words.ends_with("Take a new bar.") { panic("it cracked after: {heard.join(" / ")}") }
       if @station_named(words) is some(stop) {
         errands.push((now + @delays[errands.size % @delays.size], stop))
       }
