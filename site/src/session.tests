@@ -206,7 +206,7 @@ test "the smith's next lesson starts the chart afresh" {
   wait(23s)
   expect charted(tab, "core").any(degrees => degrees > 780.0)
   wait(2s)
-  expect tab.attribute("Straw for granite", "aria-pressed") == "true"
+  expect tab.attribute("Too hot for water", "aria-pressed") == "true"
   expect charted(tab, "core").all(degrees => degrees.round() == 20.0)
 }
 

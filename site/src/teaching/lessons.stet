@@ -10,6 +10,7 @@ pub table Lesson | title: Str          | job: Job {
   one_heat       | "Blue in one heat"  | :oak
   untempered     | "No temper"         | :granite
   no_carbon      | "No charcoal"       | :iron
+  too_hot        | "Too hot for water" | :granite
 }
 
 // A dip puts only the blade under.
@@ -122,6 +123,15 @@ pub fn Lesson.stages(self) -> List<Stage> {
       ),
       stage(:into(:water), :seconds(5), "It was hot enough, and this is fast enough."),
       test_blow("Without carbon, no quench can harden it."),
+    ]
+    :too_hot => [
+      show_bar,
+      pack,
+      soak,
+      stage(:into(:forge), :seconds(10), "Suppose we leave it in the forge until it's far too hot."),
+      stage(:into(:water), :seconds(5), "Now the water. Watch the skin crack as it sets."),
+      stage(:into(:wheel), :seconds(3), "The wheel takes off the scale, but never a crack."),
+      test_blow("It was overheated, so the water cracked it. Oil would have saved it."),
     ]
   }
 }

@@ -1,4 +1,6 @@
 import ../rules/film { Color }
+import ../rules/treatments { cracked_cells }
+import ../words { verdict }
 
 // The smithy just after this lesson's test blow.
 fn after_lesson(lesson: Lesson) -> Smithy {
@@ -27,9 +29,23 @@ test "each mistake ends with the promised mark" {
   expect after_lesson(:no_carbon).marks.map(marks => marks[shape.edge]) == :dent
 }
 
-test "the first lesson follows the last" {
+test "the sixth lesson ends with a polished chisel that would snap, and no other cracks one" {
+  lesson = Lesson.all[each(0..6)]
+  shop = after_lesson(lesson)
+  if lesson == :too_hot {
+    expect shop.marks.map(marks => verdict(marks, shop.job))
+      == "On granite, it would snap: 144 cells are cracked."
+    expect shop.chisel.crack() == :overheated and shop.chisel.color(shape.edge) == :bright
+  } else {
+    expect cracked_cells(shop.chisel) == []
+  }
+}
+
+test "the sixth lesson follows the fifth, and the first follows that" {
   var shop = Smithy()
   var smith = Smith.begin(:no_carbon, edit shop)
   for _ in 0..24 * steps_per_second { smith.step(edit shop) }
+  expect smith.lesson == :too_hot and shop.job == :granite
+  for _ in 0..44 * steps_per_second { smith.step(edit shop) }
   expect smith.lesson == :straw and shop.job == :granite
 }
