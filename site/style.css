@@ -57,7 +57,7 @@ h1 {
 .legend-surface { --ramp: #d9c172, #bb7638, #8c3499, #2759bf, #728e9f; }
 .legend-heat { --ramp: #19307b, #9d30a6, #dc6830, #e2d97b; }
 .legend-carbon { --ramp: #d9d9cc, #7bc46f, #278885, #103050; }
-.legend-cut { --ramp: #6b3f20, #c08045 30%, #305998 30%, #a6d3e9; }
+.legend-cut { --ramp: #4b4b4b, #6b6b6b 30%, #b4b4b4 30%, #e6e6e6; }
 .readout { padding: 0.5rem 1rem 0.75rem; }
 .readout dl { display: grid; grid-template-columns: repeat(3, 1fr); margin: 0.25rem 0; }
 .readout dt { font-size: 0.8rem; color: var(--muted-foreground); }

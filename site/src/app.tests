@@ -81,7 +81,7 @@ test "the lenses show heat, carbon and hardness, and an untempered edge is marke
   wait(4s)
   look(tab)
   expect (cell_hue(tab, 9, 20), cell_hue(tab, 2, 20), cell_hue(tab, 9, 59))
-    == (:orange, :blue, :red)
+    == (:gray, :white, :red)
   expect tab.has_text(css(".verdict"), "cells would chip (red).")
   expect tab.texts(css(".readout dd"))[2] == "850 HV"
 
@@ -107,12 +107,12 @@ test "a new bar is marked as dented" {
   expect tab.count(css(".verdict.sound")) == 0
   expect room_hue(tab, 188.0, 73.0) == :orange  // The block is of oak.
   expect tab.texts(css(".readout dd")) == ["20 °C", "0.18%", "142 HV"]
-  expect (cell_hue(tab, 9, 48), cell_hue(tab, 9, 56)) == (:orange, :yellow)
+  expect (cell_hue(tab, 9, 48), cell_hue(tab, 9, 56)) == (:gray, :yellow)
 
   // The ring goes to the cell that's pointed at, and is a little more than two cells wide.
   (left, top) = cell_pixel(tab, 9, 20)
   ring_left = left + (cell_pixel(tab, 10, 20).0 - left) * 1.1
-  expect hue_at(tab, "#close-up", ring_left, top) == :orange
+  expect hue_at(tab, "#close-up", ring_left, top) == :gray
   tab.point_at(css("#close-up"), left, top)
   look(tab)
   expect hue_at(tab, "#close-up", ring_left, top) == :white

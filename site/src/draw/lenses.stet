@@ -1,5 +1,5 @@
 // The ways to look at the chisel, and the marks of a test blow.
-import shading { Rgb, Vec2, fract, noise, rgb, saturate, smoothstep }
+import shading { Rgb, Vec2, fract, gray, noise, rgb, saturate, smoothstep }
 import ../rules/strength
 import ./brush { tile_random }
 import ./cells { Sample }
@@ -46,11 +46,12 @@ fn carbon_color(carbon: F32) -> Rgb {
   )
 }
 
-// Soft steel is copper and hardened steel is blue, so that even a well tempered skin stands out.
+// Like an etched section, soft steel is dark gray and hardened steel is pale. The gap between them
+// lets even a well tempered skin stand out.
 fn hardness_color(hardness: F32) -> Rgb {
   soft = F32(strength.unhardened_limit)
-  if hardness < soft + 1 { return rgb(0.62, 0.22, 0.06) * (0.2 + 0.8 * hardness / soft) }
-  rgb(0.03, 0.1, 0.32).mix(rgb(0.4, 0.78, 1.15), ((hardness - soft) / (850 - soft)).powi(2))
+  if hardness < soft + 1 { return gray(0.07 + 0.08 * hardness / soft) }
+  gray(0.5).mix(gray(1.1), ((hardness - soft) / (850 - soft)).powi(2))
 }
 
 // Goes through four colors as `t` goes from 0 to 1.
