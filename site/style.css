@@ -53,8 +53,10 @@ h1 {
 .inspector [role="tablist"] { gap: 0; }
 .inspector [role="tab"] { flex: 1; justify-content: center; }
 .inspector [role="tabpanel"] { display: flex; flex: 1 1 0; flex-direction: column; min-height: 0; margin: 0; padding: 0; }
-.legend { display: flex; justify-content: space-between; margin: 0; padding: 0.7rem 1rem 0; font-size: 0.8rem; background: linear-gradient(90deg, var(--ramp)) top / 100% 0.5rem no-repeat; }
-.legend-surface { --ramp: #d9c172, #bb7638, #8c3499, #2759bf, #728e9f; }
+.legend { display: flex; justify-content: space-between; height: calc(0.7rem + 2lh); margin: 0; padding: 0.7rem 1rem 0; font-size: 0.8rem; line-height: 1.2; background: linear-gradient(90deg, var(--ramp)) top / 100% 0.5rem no-repeat; }
+/* Each color has a fifth of the ramp, with its name and its heat below the middle of that. */
+.legend-surface { --ramp: #d9c172 5% 15%, #bb7638 25% 35%, #8c3499 45% 55%, #2759bf 65% 75%, #728e9f 85% 95%; justify-content: space-around; padding-inline: 0; }
+.legend-surface span { width: 3.8em; text-align: center; }
 .legend-heat { --ramp: #19307b, #9d30a6, #dc6830, #e2d97b; }
 .legend-carbon { --ramp: #d9d9cc, #7bc46f, #278885, #103050; }
 .legend-cut { --ramp: #4b4b4b, #6b6b6b 30%, #b4b4b4 30%, #e6e6e6; }

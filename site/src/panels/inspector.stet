@@ -6,11 +6,11 @@ import ../session
 import ../words
 import ./pictures { CloseUp }
 
-table legend(lens: Lens) -> (Str, Str) {
-  :surface => ("Straw, 205 °C", "Gray, 345 °C")
-  :heat    => ("Cold", "1,050 °C")
-  :carbon  => ("No carbon", "1.1%")
-  :cut     => ("Soft and tough", "Hard")
+table legend(lens: Lens) -> List<Text> {
+  :surface => ["Straw, 205 °C", "Bronze, 245 °C", "Purple, 265 °C", "Blue, 290 °C", "Gray, 345 °C"]
+  :heat    => ["Cold", "1,050 °C"]
+  :carbon  => ["No carbon", "1.1%"]
+  :cut     => ["Soft and tough", "Hard"]
 }
 
 pub view Inspector() {
@@ -27,8 +27,7 @@ pub view Inspector() {
     <tabs.Panel id="lens">
       <CloseUp/>
       <p class="legend legend-{session.lens.name}">
-        <span>{legend(session.lens).0}</span>
-        <span>{legend(session.lens).1}</span>
+        for label in legend(session.lens) { <span>{label}</span> }
       </p>
     </tabs.Panel>
     <Readout/>
