@@ -9,7 +9,7 @@ main {
   grid-template:
     "header inspector" auto
     "stage inspector" minmax(0, 1fr)
-    "desk inspector" 14.75rem
+    "desk inspector" var(--desk-height, 14.75rem)
     / minmax(0, 1fr) clamp(19rem, 24vw, 26rem);
   height: 100dvh;
   min-height: 38rem;
@@ -90,11 +90,20 @@ h1 {
 .chart .key { position: absolute; bottom: 0.1rem; right: 0.4rem; display: flex; gap: 0.75rem; font-size: 0.72rem; }
 .level { position: absolute; inset-inline: 0; padding-right: 0.4rem; translate: 0 -100%; font-size: 0.7rem; line-height: 1.1; text-align: right; color: var(--muted-foreground); border-bottom: 1px dashed #4d4038; }
 
+/* In a narrower window, the lessons' buttons take a third row. */
+@media (max-width: 76rem) {
+  main { --desk-height: 16.75rem; }
+}
+
 @media (max-width: 56rem) {
-  main { grid-template: "header" auto "stage" 56vw "guide" auto "inspector" 34rem "notebook" 16rem / minmax(0, 1fr); height: auto; }
-  .desk { display: contents; }
-  .guide { grid-area: guide; padding: 1rem; }
+  main { grid-template: "header" auto "stage" 56vw "hint" auto "speech" auto "inspector" auto "lessons" auto "notebook" 16rem / minmax(0, 1fr); height: auto; }
+  .desk, .guide { display: contents; }
+  .guide > small { grid-area: hint; padding: 0.6rem 1rem 0.2rem; }
+  .lessons { grid-area: lessons; padding: 0 1rem 0.5rem; }
   .notebook { grid-area: notebook; padding: 0 1rem 1rem; }
-  .speech { min-height: 4.1em; }
+  .speech { grid-area: speech; min-height: 4.1em; padding: 0 1rem; }
   .inspector { border-left: 0; }
+  .inspector [role="tabpanel"] { flex: none; }
+  /* The close-up gets what the first screen has left, so that the edge is in view with the stations and the smith's words. */
+  #close-up { flex: none; height: clamp(13rem, 100svh - 56vw - 19.25rem, 24rem); }
 }

@@ -1,4 +1,4 @@
-import test_tabs { becomes_true, css, open_tab, role, wait }
+import test_tabs { BrowserTab, becomes_true, css, open_tab, role, wait }
 import ./viewer { cell_hue, cell_pixel, drag_to, hue_at, look, open_smithy, room_hue }
 
 with test_tabs
@@ -80,8 +80,7 @@ test "the lenses show heat, carbon and hardness, and an untempered edge is marke
   tab.click("Anvil")
   wait(4s)
   look(tab)
-  expect (cell_hue(tab, 9, 20), cell_hue(tab, 2, 20), cell_hue(tab, 9, 59))
-    == (:gray, :white, :red)
+  expect (cell_hue(tab, 9, 20), cell_hue(tab, 2, 20), cell_hue(tab, 9, 59)) == (:gray, :white, :red)
   expect tab.has_text(css(".verdict"), "cells would chip (red).")
   expect tab.texts(css(".readout dd"))[2] == "850 HV"
 
@@ -187,4 +186,44 @@ test "the smith keeps the chisel in the water, calls the quench, and owns up to 
   wait(3s)
   expect tab.has_text(css(".verdict"), "cells would chip (red).")
   expect tab.has_text(css(".speech"), "The head chipped. It's still brittle in places.")
+}
+
+// These are about the longest words that the smith has.
+fn open_with_long_advice(width: Int, height: Int) -> BrowserTab {
+  tab = open_smithy()
+  tab.resize(width, height)
+  tab.click("Forge")
+  wait(9s)
+  tab.click("Anvil")
+  wait(3s)
+  expect tab.texts(css(".speech")) == [
+    "The head and the blade dented. "
+      + "It's hot enough, but the blade needs a longer soak in the charcoal. Water may crack it.",
+  ]
+
+  tab
+}
+
+test "a phone shows the stations, the smith's words and the whole close-up at once" {
+  set_time_limit(16m)
+  tab = open_with_long_advice(390, 800)
+  expect tab.bounding_box(css("header")).y == 0.0 and not tab.overflows_horizontally(css("html"))
+  var above = 0.0
+  for part in [".stations button:last-child", ".speech", "#close-up"] {
+    bounds = tab.bounding_box(css(part))
+    expect above <= bounds.y and bounds.y + bounds.height <= 800.0
+    above = bounds.y + bounds.height
+  }
+
+  expect tab.bounding_box(css("#close-up")).height >= 240.0
+}
+
+test "a small window has room for the smith's words and all six lessons" {
+  set_time_limit(16m)
+  tab = open_with_long_advice(1000, 700)
+  for width in [910, 1000, 1220, 1440] {
+    tab.resize(width, 700)
+    last = tab.bounding_box("Too hot for water")
+    expect last.y + last.height <= 700.0
+  }
 }
