@@ -115,7 +115,9 @@ pub fn Steel.crack(self) -> Crack? {
   if @cracks.has(:no_lean_core) { :no_lean_core } else { none }
 }
 
-pub spec fn Steel.is_whole(self) -> Bool { every cell in 0..cell_count { not @is_cracked(cell) } }
+pub spec fn Steel.is_whole(self) -> Bool {
+  every cell in 0..cell_count { not @is_cracked(cell) }
+}
 
 pub fn Steel.tick(edit self, around: Surroundings) {
   // The books are never balanced by rewriting what was there at the start.

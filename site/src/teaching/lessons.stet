@@ -128,7 +128,11 @@ pub fn Lesson.stages(self) -> List<Stage> {
       show_bar,
       pack,
       soak,
-      stage(:into(:forge), :seconds(10), "Suppose we leave it in the forge until it's far too hot."),
+      stage(
+        :into(:forge),
+        :seconds(10),
+        "Suppose we leave it in the forge until it's far too hot.",
+      ),
       stage(:into(:water), :seconds(5), "Now the water. Watch the skin crack as it sets."),
       stage(:into(:wheel), :seconds(3), "The wheel takes off the scale, but never a crack."),
       test_blow("It was overheated, so the water cracked it. Oil would have saved it."),
