@@ -7,6 +7,7 @@ import ../shop/smithy { Smithy }
 import ../shop/station { cell_size, chisel_size }
 import ./brush { circle }
 import ./cells
+import ./cracks
 import ./lenses { Lens }
 import ./lighting { Lighting }
 
@@ -33,6 +34,7 @@ pub fn draw(edit pass: RenderPass, shop: Smithy, inspection: Inspection, lights:
     },
   )
 
+  cracks.draw(edit pass, shop, lights.pixel_size)
   if inspection.probe is some(cell) { draw_ring(edit pass, shop.place_of(cell), lights) }
 }
 
