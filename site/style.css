@@ -9,7 +9,7 @@ main {
   grid-template:
     "header inspector" auto
     "stage inspector" minmax(0, 1fr)
-    "desk inspector" var(--desk-height, 14.75rem)
+    "desk inspector" minmax(14.75rem, auto)
     / minmax(0, 1fr) clamp(19rem, 24vw, 26rem);
   height: 100dvh;
   min-height: 38rem;
@@ -76,7 +76,8 @@ h1 {
 .lessons { --gap: 0.35rem; margin-top: auto; }
 .lessons [aria-pressed="true"] { color: #241505; background: #e8b45a; }
 
-.notebook { display: flex; flex-direction: column; min-width: 0; min-height: 0; }
+/* Only the smith's words and the lessons' buttons can make the desk taller. */
+.notebook { display: flex; flex-direction: column; min-width: 0; min-height: 0; contain: size; }
 .notebook [role="tabpanel"] { flex: 1; min-height: 0; margin: 0; padding: 0.4rem 0 0; overflow: auto; }
 /* The table's usual columns are too wide for the notebook. */
 .notebook table { width: 100% !important; min-width: 0 !important; table-layout: auto; }
@@ -89,11 +90,6 @@ h1 {
 .chart .core { color: #e8703d; }
 .chart .key { position: absolute; bottom: 0.1rem; right: 0.4rem; display: flex; gap: 0.75rem; font-size: 0.72rem; }
 .level { position: absolute; inset-inline: 0; padding-right: 0.4rem; translate: 0 -100%; font-size: 0.7rem; line-height: 1.1; text-align: right; color: var(--muted-foreground); border-bottom: 1px dashed #4d4038; }
-
-/* In a narrower window, the lessons' buttons take a third row. */
-@media (max-width: 76rem) {
-  main { --desk-height: 16.75rem; }
-}
 
 @media (max-width: 56rem) {
   main { grid-template: "header" auto "stage" 56vw "hint" auto "speech" auto "inspector" auto "lessons" auto "notebook" 16rem / minmax(0, 1fr); height: auto; }
