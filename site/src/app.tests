@@ -218,6 +218,34 @@ test "a phone shows the stations, the smith's words and the whole close-up at on
   expect tab.bounding_box(css("#close-up")).height >= 240.0
 }
 
+test "a phone shows all that it did, and the button for cooling, once the chisel has cooled" {
+  set_time_limit(16m)
+  tab = open_smithy()
+  tab.resize(390, 800)
+  tab.click("New bar")
+  tab.click("Forge")
+  wait(5s)
+  tab.press("c")
+  expect tab.bounding_box(css("header")).y == 0.0 and not tab.overflows_horizontally(css("html"))
+  expect tab.bounding_box("Let it cool").y == tab.bounding_box("Pause").y
+  for part in [
+    "header button:not(.wide-only)",
+    ".stations button",
+    ".speech",
+    "#close-up",
+    ".legend",
+  ] {
+    boxes = tab.bounding_boxes(css(part))
+    expect not boxes.is_empty()
+    for bounds in boxes {
+      expect bounds.x >= 0.0 and bounds.x + bounds.width <= 390.0
+      expect bounds.y >= 0.0 and bounds.y + bounds.height <= 800.0
+    }
+  }
+
+  expect tab.bounding_box(css("#close-up")).height >= 270.0
+}
+
 test "a small window has room for the smith's words and all six lessons" {
   set_time_limit(16m)
   tab = open_with_long_advice(1000, 700)

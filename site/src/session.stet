@@ -59,6 +59,11 @@ pub fn step() {
 
   @opened = min(@opened + step_seconds * 1.2, 1)
   if @is_paused { return }
+  pass_time()
+  @air.step(@shop)
+}
+
+fn pass_time() {
   was_on_anvil = @shop.tongs.is_on_anvil()
   work()
   look_on()
@@ -87,11 +92,10 @@ fn go_on_with_lesson() {
   if @teacher?.stage().lens is some(after) and before != after { look_through(after) }
 }
 
-// The motes and the notebook follow the work, and have no effect on it.
+// The notebook follows the work, and has no effect on it.
 fn look_on() {
   claim identical(@shop, old @shop) and identical(@teacher, old @teacher)
 
-  @air.step(@shop)
   @steps += 1
   if @steps % (smithy.steps_per_second / records.entries_per_second) == 0 { write_up() }
 }
@@ -143,6 +147,14 @@ pub fn lift() {
 
   take_tongs()
   @shop.lift()
+}
+
+// Takes at once all the steps that waiting would, but leaves out the motes, which nobody would see.
+pub fn let_it_cool() {
+  if @shop.chisel.is_cool() { return }
+  take_tongs()
+  @shop.leave_to_cool()
+  while not @shop.has_cooled() { pass_time() }
 }
 
 // Brings the middle of the chisel to this place.

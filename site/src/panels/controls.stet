@@ -11,6 +11,7 @@ const nudge: F32 = 4
 type Order =
   | carry(Station)
   | lift
+  | cool
   | raise
   | lower
   | ring(across: Int, down: Int)
@@ -25,6 +26,7 @@ const commands: List<Command<Order>> = Station.all.map(stop => Command {
 })
   + [
     Command { id: Order.lift, label: "Lift the chisel out", keys: "l" },
+    Command { id: Order.cool, label: "Let it cool", keys: "c" },
     Command { id: Order.raise, label: "Raise it a little", keys: "w" },
     Command { id: Order.lower, label: "Lower it a little", keys: "s" },
     Command { id: Order.ring(0, -1), label: "Ring the cell above", keys: "shift+w" },
@@ -44,6 +46,7 @@ pub fn press(event: KeyEvent) {
   match order {
     :carry(stop) => session.carry_to(stop)
     :lift => session.lift()
+    :cool => session.let_it_cool()
     :raise => session.lower_by(-nudge)
     :lower => session.lower_by(nudge)
     :ring(across, down) => session.move_ring(across, down)
@@ -73,6 +76,9 @@ pub view StationButtons() {
 pub view Toolbar() {
   <div class="row toolbar">
     <button class="small" on.click={session.lift()}><Icon name={icons.arrow_up}/>"Lift out"</button>
+    <button class="small" disabled={session.shop.chisel.is_cool()} on.click={session.let_it_cool()}>
+      <Icon name={icons.thermometer_snowflake}/>"Let it cool"
+    </button>
     <button class="small" on.click={session.take_new_bar()}>
       <Icon name={icons.rotate_ccw}/>"New bar"
     </button>

@@ -59,6 +59,29 @@ test "any order takes the tongs from the smith, and ends a pause" {
   }
 }
 
+test "a cool chisel can't be left to cool, so C neither takes the tongs nor ends a pause" {
+  tab = open_tab("/")
+  tab.click("Pause")
+  expect tab.is_disabled("Let it cool")
+  tab.press("c")
+  expect pressed(tab, "Lessons") == ["Straw for granite"] and is_paused(tab)
+
+  tab.click("New bar")
+  tab.click("Forge")
+  before = tab.screen()
+  tab.press("c")
+  expect tab.is_disabled("Let it cool") and tab.screen() == before
+}
+
+test "the button for cooling comes after the one for lifting, and its key is listed" {
+  tab = open_tab("/")
+  tab.click("New bar")
+  expect tab.texts(css(".toolbar button"))[..3] == ["Lift out", "Let it cool", "New bar"]
+  tab.press("?")
+  entry = tab.texts(css("dialog dt")).find("Let it cool") else panic("it isn't listed")
+  expect tab.texts(css("dialog dd"))[entry] == "C"
+}
+
 test "a lesson chooses its job, and a new bar keeps the job that was chosen" {
   tab = open_tab("/")
   expect pressed(tab, "Test it on") == ["Granite"]

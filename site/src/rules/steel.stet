@@ -96,6 +96,14 @@ pub fn Steel.new() -> Steel {
 
 pub fn Steel.degrees(self, cell: Cell) -> Int { @heat.amounts[cell] / per_degree }
 
+// The thin edge cools long before the core. Until every cell is this cool, heat can creep back down
+// and temper it.
+pub fn Steel.is_cool(self) -> Bool {
+  claim result == every cell in 0..cell_count { @degrees(cell) <= 150 }
+
+  @heat.amounts.all(heat => heat / per_degree <= sets_at)
+}
+
 pub fn Steel.color(self, cell: Cell) -> film.Color { film.color(@films[cell]) }
 
 pub fn Steel.is_overheated(self, cell: Cell) -> Bool {

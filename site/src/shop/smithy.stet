@@ -76,6 +76,14 @@ pub fn Smithy.carry_to(edit self, stop: Station) { @tongs.reach_for(vec2(stop.x,
 
 pub fn Smithy.lift(edit self) { @tongs.reach_for(vec2(@tongs.goal.x, tongs.carry_y)) }
 
+// Ends any drag, and sends the tongs to the air above any fire that they're in or heading for.
+pub fn Smithy.leave_to_cool(edit self) {
+  if @tongs.destination() is :charcoal | :forge | :flame { @lift() } else { @tongs.cancel_drag() }
+}
+
+// A chisel that's cool may still be in a fire, or short of where it was sent, until the tongs stop.
+pub fn Smithy.has_cooled(self) -> Bool { @tongs.has_stopped() and @chisel.is_cool() }
+
 // If the chisel is on the anvil, it's struck again.
 pub fn Smithy.choose(edit self, job: Job) { (@job, @marks, @steps_on_anvil) = (job, none, 0) }
 

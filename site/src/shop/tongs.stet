@@ -46,6 +46,13 @@ pub fn Tongs.destination(self) -> Station? {
 
 pub fn Tongs.has_arrived(self) -> Bool { (@goal - @at).length() < 0.3 }
 
+// Between two stations the chisel is kept at the height for carrying, so it may stop above its
+// goal.
+pub fn Tongs.has_stopped(self) -> Bool {
+  gap = @next_stop() - @at
+  gap.x.abs() < 0.3 and gap.y.abs() < 0.3
+}
+
 pub fn Tongs.is_on_anvil(self) -> Bool {
   @station() == :anvil and @at.y > Station.anvil.lowest - 0.3
 }
@@ -90,12 +97,16 @@ fn closest_fit(wanted: Vec2) -> Vec2 {
 }
 
 // The chisel goes up, across and then down, so that it never passes through a wall.
-pub fn Tongs.step(edit self, seconds: F32) {
+fn Tongs.next_stop(self) -> Vec2 {
   here = @station()
   is_lined_up = here == station.nearest(@goal.x) and (@at.x - here.x).abs() <= play + 1
   x = if @at.y <= clear_y { @goal.x } else { clamp(@goal.x, here.x - play, here.x + play) }
   y = if is_lined_up { @goal.y } else { min(@goal.y, carry_y) }
-  @at += (vec2(x, y) - @at).map(gap => clamp(gap * 14, -top_speed, top_speed)) * seconds
+  vec2(x, y)
+}
+
+pub fn Tongs.step(edit self, seconds: F32) {
+  @at += (@next_stop() - @at).map(gap => clamp(gap * 14, -top_speed, top_speed)) * seconds
   @trolley_x = mix(@trolley_x, @at.x, seconds * 40)
   @retreat = saturate(@retreat + seconds * (if @is_on_anvil() { 1.6 } else { -10 }))
   if @hand is some(hand) { @follow(Hand { ..hand, seconds: hand.seconds + seconds }) }

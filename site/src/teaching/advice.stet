@@ -5,7 +5,6 @@ import ../rules/medium { Medium }
 import ../rules/overheating
 import ../rules/shape { core, edge }
 import ../rules/steel { Crack, Steel }
-import ../rules/stock { per_degree }
 import ../shop/smithy { Smithy }
 import ../shop/station { Station }
 import ../words { damage }
@@ -169,7 +168,7 @@ fn advise(shop: Smithy) -> Advice {
 
   if shop.chisel.crack() is some(cause) { return :give_up(cause) }
   around_edge = medium_at_edge(shop)
-  if around_edge is :oil | :water and not is_cool(shop.chisel) { return :keep_in(around_edge) }
+  if around_edge is :oil | :water and not shop.chisel.is_cool() { return :keep_in(around_edge) }
 
   // The edge is the first to take in carbon, and the first to lose it in the forge.
   carbon = shop.chisel.carbon.amounts
@@ -241,7 +240,7 @@ fn temper(shop: Smithy, hardened: Hardened) -> Advice {
   foreseen = blow.strike(chisel, job)
   if is_too_soft(shop, foreseen) {
     :harden_again
-  } else if is_cool(chisel) and not foreseen.has(:chip) {
+  } else if chisel.is_cool() and not foreseen.has(:chip) {
     marks = shop.marks else return :try_it
     if marks.all(mark => mark == :sound) { :praise } else { :try_again }
   } else if has_its_temper(shop, hardened) {
@@ -252,7 +251,7 @@ fn temper(shop: Smithy, hardened: Hardened) -> Advice {
     if shows_color or is_fresh_from_wheel(shop) { :quench } else { :too_fast }
   } else if chisel.color(edge).from_degrees > hardened.temper {
     // This film is from before the edge hardened, and would hide the colors.
-    if is_cool(chisel) { :polish } else { :cool_first }
+    if chisel.is_cool() { :polish } else { :cool_first }
   } else {
     lower_or(shop, :warm_to_color)
   }
@@ -303,9 +302,3 @@ fn is_water_risky(chisel: Steel) -> Bool {
 }
 
 fn medium_at_edge(shop: Smithy) -> Medium { shop.tongs.station().medium_at(shop.place_of(edge)) }
-
-// The thin edge cools long before the core. Until every cell is this cool, heat can creep back down
-// and temper it.
-fn is_cool(chisel: Steel) -> Bool {
-  chisel.heat.amounts.all(heat => heat / per_degree <= grain.sets_at)
-}
