@@ -160,15 +160,21 @@ pub fn Steel.tick(edit self, around: Surroundings) {
   if @ticks % ticks_per_seep == 0 { seep(edit @carbon, @grains, around) }
   @ticks += 1
   for cell in 0..cell_count {
+    @films[cell] = film.after(@films[cell], @heat.amounts[cell], around[cell])
+  }
+
+  for cell in 0..cell_count {
     invariant every done in 0..cell {
       agrees(@grains[done], @heat.amounts[done] / per_degree, @carbon.amounts[done])
     }
 
     heat = @heat.amounts[cell]
+
+    // Only red heat changes a soft grain, and most of a long wait in the air is spent like this.
+    if heat / per_degree < critical and @grains[cell] is :soft(_) { continue }
     was_hard = @grains[cell] is :hard(_)
     @ticks_too_hot[cell] = overheating.after(@ticks_too_hot[cell], @grains[cell], heat / per_degree)
     @grains[cell] = @grains[cell].after(heat / per_degree, @carbon.amounts[cell])
-    @films[cell] = film.after(@films[cell], heat, around[cell])
     sets_in_water = around[cell] == :water and not was_hard and @grains[cell] is :hard(_)
     if sets_in_water and @cracks[cell] is none and shape.skin.has(cell) {
       @cracks[cell] = crack_on_setting(@ticks_too_hot[cell], @carbon.amounts[shape.core])

@@ -44,8 +44,9 @@ pub fn Stock.total(self) -> Int {
   @amounts.sum(amount => Int(amount))
 }
 
-// Moves part of the difference between two neighbors from the fuller to the emptier.
-pub fn Stock.share(edit self, link: Link, rate: Rate) {
+// Moves part of the difference between two neighbors from the fuller to the emptier. Inlining it
+// lets a loop over the links check just once that the amounts aren't shared.
+pub inline fn Stock.share(edit self, link: Link, rate: Rate) {
   spec a = old @amounts[link.first]
   spec b = old @amounts[link.second]
   claim @amounts[link.first] + @amounts[link.second] == a + b

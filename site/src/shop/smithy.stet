@@ -127,7 +127,9 @@ pub fn Smithy.surroundings(self) -> Surroundings {
     if result[cell] == :flame { shape.sites[cell].row < shape.rows - 16 }
   }
 
-  if @is_flame_low() { return List.filled(shape.cell_count, Medium.air) }
+  // Placing every cell takes time, and a chisel that's clear of the bench touches only air.
+  is_clear = @tongs.at.y <= tongs.clear_y
+  if is_clear or @is_flame_low() { return List.filled(shape.cell_count, Medium.air) }
   here = @tongs.station()
   List.filled_by(shape.cell_count, cell => here.medium_at(@place_of(cell)))
 }

@@ -13,6 +13,14 @@ test "four stations bury the whole chisel, each in its own medium" {
   expect shape.skin.all(cell => shop.surroundings()[cell] == :air)
 }
 
+test "a chisel that's as low as it can be carried has no cell in any station's medium" {
+  for stop in Station.all {
+    for site in shape.sites {
+      expect stop.medium_at(station.place_of(site, vec2(stop.x, tongs.clear_y))) == :air
+    }
+  }
+}
+
 test "the flame plays on the shank, and leaves the edge alone" {
   var shop = Smithy()
   shop.carry_to(:flame)
