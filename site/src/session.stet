@@ -10,6 +10,7 @@ import ./rules/steel { Steel }
 import ./shop/motes { Motes }
 import ./shop/smithy { Smithy, step_seconds }
 import ./shop/station { Station }
+import ./shop/tongs
 import ./teaching/lessons { Lesson }
 import ./teaching/smith { Smith }
 
@@ -64,6 +65,14 @@ pub fn step() {
 }
 
 fn pass_time() {
+  claim smithy.keeps_colors(old @shop.chisel, @shop) or @teacher?.lesson != old @teacher?.lesson
+  claim steel.keeps_cracks(old @shop.chisel, @shop.chisel)
+    or @teacher?.lesson != old @teacher?.lesson
+  claim if (old @shop).tongs.is_on_anvil() and not @shop.tongs.is_on_anvil() { @lens != :cut }
+  claim if old @teacher is none and old @shop.tongs.hand is none {
+    @teacher is none and smithy.has_only_waited(old @shop, @shop)
+  }
+
   was_on_anvil = @shop.tongs.is_on_anvil()
   work()
   look_on()
@@ -77,6 +86,9 @@ fn work() {
   claim smithy.keeps_colors(old @shop.chisel, @shop) or @teacher?.lesson != old @teacher?.lesson
   claim steel.keeps_cracks(old @shop.chisel, @shop.chisel)
     or @teacher?.lesson != old @teacher?.lesson
+  claim if old @teacher is none and old @shop.tongs.hand is none {
+    @teacher is none and smithy.has_only_waited(old @shop, @shop)
+  }
 
   go_on_with_lesson()
   @shop.step()
@@ -85,6 +97,7 @@ fn work() {
 // The smith changes the lens only between stages, so a watcher can choose another meanwhile.
 fn go_on_with_lesson() {
   claim identical(@shop.chisel, old @shop.chisel) or @teacher?.lesson != old @teacher?.lesson
+  claim if old @teacher is none { @teacher is none and identical(@shop, old @shop) }
 
   (lesson, before) = (@teacher?.lesson, @teacher?.stage().lens)
   if edit @teacher is some(working) { working.step(edit @shop) }
@@ -151,10 +164,48 @@ pub fn lift() {
 
 // Takes at once all the steps that waiting would, but leaves out the motes, which nobody would see.
 pub fn let_it_cool() {
+  claim every cell in 0..shape.cell_count { @shop.chisel.degrees(cell) <= 150 }
+
+  // It does nothing to a chisel that's cool already, and leaves no other in a fire.
+  spec was_cool = (old @shop).chisel.is_cool()
+  claim if was_cool { identical(@shop, old @shop) }
+  claim if was_cool {
+    identical(@teacher, old @teacher) and @is_paused == old @is_paused
+  }
+
+  claim was_cool or (@teacher is none and @shop.is_out_of_the_fires() and @shop.tongs.has_stopped())
+
+  // The tongs keep their goal, unless that's in a fire, and then they go up.
+  claim if was_cool or (old @shop).tongs.destination() is not (:charcoal | :forge | :flame) {
+    identical(@shop.tongs.goal, old @shop.tongs.goal)
+  } else {
+    @shop.tongs.goal.y == tongs.carry_y
+  }
+
+  // It's still the same work: the job and the cracks stay, and only the wheel takes colors off.
+  claim @shop.job == old @shop.job and steel.keeps_cracks(old @shop.chisel, @shop.chisel)
+  claim (@shop.last_at_wheel is some(tick) and tick > old @shop.chisel.ticks)
+    or every cell in 0..shape.cell_count {
+      @shop.chisel.films[cell] >= (old @shop).chisel.films[cell]
+        and Int(@shop.chisel.color(cell)) >= Int((old @shop).chisel.color(cell))
+    }
+
   if @shop.chisel.is_cool() { return }
   take_tongs()
   @shop.leave_to_cool()
-  while not @shop.has_cooled() { pass_time() }
+  skip_the_wait()
+  proof smithy.stops_out_of_the_fires(@shop)
+}
+
+fn skip_the_wait() {
+  proved require @teacher is none and @shop.tongs.hand is none
+  claim @teacher is none and smithy.has_only_waited(old @shop, @shop) and @shop.has_cooled()
+
+  while not @shop.has_cooled() {
+    invariant @teacher is none and smithy.has_only_waited(old @shop, @shop)
+
+    pass_time()
+  }
 }
 
 // Brings the middle of the chisel to this place.

@@ -59,6 +59,30 @@ pub spec fn keeps_colors(before: Steel, after: Smithy) -> Bool {
   }
 }
 
+// Whether the chisel has only been left alone: the tongs keep their goal, and the bar keeps its job
+// and its cracks. It keeps its colors too, unless it has been down at the wheel since.
+pub spec fn has_only_waited(before: Smithy, after: Smithy) -> Bool {
+  (then, now) = (before.chisel, after.chisel)
+  was_at_wheel = after.last_at_wheel is some(tick) and tick > then.ticks
+  has_its_colors = every cell in 0..shape.cell_count {
+    now.films[cell] >= then.films[cell] and Int(now.color(cell)) >= Int(then.color(cell))
+  }
+
+  after.tongs.hand is none
+    and identical(after.tongs.goal, before.tongs.goal)
+    and after.job == before.job
+    and now.ticks >= then.ticks
+    and steel.keeps_cracks(then, now)
+    and (was_at_wheel or (after.last_at_wheel == before.last_at_wheel and has_its_colors))
+}
+
+// Whether no cell is in a fire, even one that's burning low, and the tongs aren't heading into one.
+pub spec fn Smithy.is_out_of_the_fires(self) -> Bool {
+  @tongs.destination() is not (:charcoal | :forge | :flame) and every cell in 0..shape.cell_count {
+    @tongs.station().medium_at(@place_of(cell)) is not (:charcoal | :forge | :flame)
+  }
+}
+
 spec fn Smithy.polishes(self, cell: Cell) -> Bool {
   @tongs.station() == :wheel and station.is_on_wheel(@place_of(cell))
 }
@@ -78,11 +102,31 @@ pub fn Smithy.lift(edit self) { @tongs.reach_for(vec2(@tongs.goal.x, tongs.carry
 
 // Ends any drag, and sends the tongs to the air above any fire that they're in or heading for.
 pub fn Smithy.leave_to_cool(edit self) {
+  claim @tongs.hand is none and @tongs.destination() is not (:charcoal | :forge | :flame)
+  claim @job == old @job
+  claim if (old self).tongs.destination() is :charcoal | :forge | :flame {
+    @tongs.goal.y == tongs.carry_y
+  } else {
+    identical(@tongs.goal, old @tongs.goal)
+  }
+
   if @tongs.destination() is :charcoal | :forge | :flame { @lift() } else { @tongs.cancel_drag() }
 }
 
 // A chisel that's cool may still be in a fire, or short of where it was sent, until the tongs stop.
 pub fn Smithy.has_cooled(self) -> Bool { @tongs.has_stopped() and @chisel.is_cool() }
+
+pub proof fn stops_out_of_the_fires(shop: Smithy) {
+  require shop.tongs.has_stopped() and shop.tongs.destination() is not (:charcoal | :forge | :flame)
+  claim shop.is_out_of_the_fires()
+
+  prove shop.tongs.at.y <= 29 or shop.tongs.destination() == shop.tongs.station()
+  prove every cell in 0..shape.cell_count {
+    shop.tongs.at.y > 29 or not (shop.place_of(cell).y > 58)
+  } by {
+    station.hangs_above_everything(cell, shop.tongs.at)
+  }
+}
 
 // If the chisel is on the anvil, it's struck again.
 pub fn Smithy.choose(edit self, job: Job) { (@job, @marks, @steps_on_anvil) = (job, none, 0) }
@@ -117,7 +161,7 @@ fn Smithy.is_tip_in_flame(self) -> Bool {
 
 pub fn Smithy.surroundings(self) -> Surroundings {
   claim every cell in 0..shape.cell_count {
-    if result[cell] == :wheel { @polishes(cell) }
+    if result[cell] == :wheel { @polishes(cell) and @tongs.is_down_at_wheel() }
   }
 
   claim every cell in 0..shape.cell_count { (result[cell] == :water) == @is_under_water(cell) }
@@ -127,9 +171,15 @@ pub fn Smithy.surroundings(self) -> Surroundings {
     if result[cell] == :flame { shape.sites[cell].row < shape.rows - 16 }
   }
 
+  prove every cell in 0..shape.cell_count {
+    @tongs.at.y > tongs.clear_y or not @is_under_water(cell)
+  } by {
+    station.hangs_above_everything(cell, @tongs.at)
+  }
+
   // Placing every cell takes time, and a chisel that's clear of the bench touches only air.
-  is_clear = @tongs.at.y <= tongs.clear_y
-  if is_clear or @is_flame_low() { return List.filled(shape.cell_count, Medium.air) }
+  is_down = @tongs.at.y > tongs.clear_y
+  if not is_down or @is_flame_low() { return List.filled(shape.cell_count, Medium.air) }
   here = @tongs.station()
   List.filled_by(shape.cell_count, cell => here.medium_at(@place_of(cell)))
 }
@@ -143,6 +193,7 @@ pub fn Smithy.boil(self) -> F32 {
 
 pub fn Smithy.step(edit self) {
   claim keeps_colors(old @chisel, self)
+  claim if old @tongs.hand is none { has_only_waited(old self, self) }
 
   // No step mends a crack, and none cracks a cell that isn't under the water.
   claim steel.keeps_cracks(old @chisel, @chisel)

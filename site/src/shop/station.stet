@@ -64,3 +64,13 @@ pub spec fn is_on_wheel(at: Vec2) -> Bool {
 pub fn place_of(site: shape.Site, head: Vec2) -> Vec2 {
   head + vec2(F32(site.column - shape.columns / 2) + 0.5, F32(site.row) + 0.5) * cell_size
 }
+
+// A chisel that's held this high is above the flame, and above the top of every trough.
+pub proof fn hangs_above_everything(cell: shape.Cell, head: Vec2) {
+  claim head.y > 29 or not (place_of(shape.sites[cell], head).y > 58)
+
+  spec row = F32(shape.sites[cell].row)
+  prove 0 <= shape.sites[cell].row <= 63
+  prove 0 <= row <= 63
+  prove 0 <= (row + 0.5) * cell_size <= 29
+}
