@@ -69,8 +69,5 @@ pub fn place_of(site: shape.Site, head: Vec2) -> Vec2 {
 pub proof fn hangs_above_everything(cell: shape.Cell, head: Vec2) {
   claim head.y > 29 or not (place_of(shape.sites[cell], head).y > 58)
 
-  spec row = F32(shape.sites[cell].row)
   prove 0 <= shape.sites[cell].row <= 63
-  prove 0 <= row <= 63
-  prove 0 <= (row + 0.5) * cell_size <= 29
 }
