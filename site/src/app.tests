@@ -1,4 +1,4 @@
-import test_tabs { BrowserTab, becomes_true, css, open_tab, role, wait }
+import test_tabs { BrowserTab, becomes_true, css, open_blank_tab, open_tab, role, wait }
 import ./viewer { cell_hue, cell_pixel, drag_to, hue_at, look, open_smithy, room_hue }
 
 with test_tabs
@@ -244,6 +244,18 @@ test "a phone shows all that it did, and the button for cooling, once the chisel
   }
 
   expect tab.bounding_box(css("#close-up")).height >= 270.0
+}
+
+test "a touch screen's larger buttons still fit a phone's one row, above the whole close-up" {
+  tab = open_blank_tab()
+  tab.add_touch_screen()
+  tab.resize(390, 800)
+  tab.visit("/")
+  tab.click("New bar")
+  (first, last) = (tab.bounding_box("Lift out"), tab.bounding_box("Pause"))
+  expect first.y == last.y and last.x + last.width <= 390.0
+  close_up = tab.bounding_box(css("#close-up"))
+  expect tab.bounding_box(css("header")).y == 0.0 and close_up.y + close_up.height <= 800.0
 }
 
 test "a small window has room for the smith's words and all six lessons" {
