@@ -448,3 +448,36 @@ test "a chisel that's let cool is struck and cut open on the anvil, and whole ag
 
   expect tab.is_disabled("Let it cool")
 }
+
+// The button stays down.
+fn open_held_in_forge() -> BrowserTab {
+  tab = open_with_new_bar()
+  point_low_at(tab, :forge)
+  tab.pointer_down()
+  wait(5s)
+  tab
+}
+
+test "a key ends a drag, so moving the mouse and letting go doesn't put the chisel back" {
+  set_time_limit(16m)
+  key = each("c", "3", "n")
+  tab = open_held_in_forge()
+  tab.press(key)
+  (left, top) = room_pixel(tab, 49.0, 90.0)
+  tab.point_at(css("#room"), left, top)
+  tab.pointer_up()
+  wait(3s)
+  expect destinations(tab) == if key == "3" { ["Oil"] } else { [] }
+  expect tab.is_disabled("Let it cool") == (key != "3")
+  if key == "n" { expect figures(tab)[0] == "20 °C" }
+  if key != "3" {
+    look(tab)
+    above = if key == "c" { Station.forge } else { Station.charcoal }
+    expect room_hue(tab, F64(above.x), 18.1) == :orange  // This is the brass pivot of the tongs.
+  }
+
+  point_low_at(tab, :water)
+  tab.pointer_down()
+  tab.pointer_up()
+  expect destinations(tab) == ["Water"]
+}
