@@ -150,6 +150,7 @@ pub fn toggle_pause() {
 
 pub fn carry_to(stop: Station) {
   claim identical(@shop.chisel, old @shop.chisel)
+  claim @shop.tongs.hand is none
 
   take_tongs()
   @shop.carry_to(stop)
@@ -157,6 +158,7 @@ pub fn carry_to(stop: Station) {
 
 pub fn lift() {
   claim identical(@shop.chisel, old @shop.chisel)
+  claim @shop.tongs.hand is none
 
   take_tongs()
   @shop.lift()
@@ -174,6 +176,7 @@ pub fn let_it_cool() {
   }
 
   claim was_cool or (@teacher is none and @shop.is_out_of_the_fires() and @shop.tongs.has_stopped())
+  claim was_cool or @shop.tongs.hand is none
 
   // The tongs keep their goal, unless that's in a fire, and then they go up.
   claim if was_cool or (old @shop).tongs.destination() is not (:charcoal | :forge | :flame) {
@@ -208,9 +211,22 @@ fn skip_the_wait() {
   }
 }
 
-// Brings the middle of the chisel to this place.
+// Begins a drag, which brings the middle of the chisel to this place.
+pub fn grab(at: Vec2) {
+  claim identical(@shop.chisel, old @shop.chisel)
+  claim @shop.tongs.hand is not none
+
+  take_tongs()
+  @shop.tongs.grab(at - vec2(0, station.chisel_size.y / 2))
+}
+
 pub fn drag_to(at: Vec2) {
   claim identical(@shop.chisel, old @shop.chisel)
+
+  // Once a drag has ended, its pointer moves nothing, and ends neither a lesson nor a pause.
+  claim if old @shop.tongs.hand is none {
+    identical(@shop, old @shop) and identical(@teacher, old @teacher) and @is_paused == old @is_paused
+  }
 
   take_tongs()
   @shop.tongs.drag_to(at - vec2(0, station.chisel_size.y / 2))
@@ -218,24 +234,29 @@ pub fn drag_to(at: Vec2) {
 
 pub fn let_go() {
   claim identical(@shop.chisel, old @shop.chisel)
+  claim if old @shop.tongs.hand is none { identical(@shop, old @shop) }
 
   @shop.tongs.let_go()
 }
 
 pub fn cancel_drag() {
   claim identical(@shop.chisel, old @shop.chisel)
+  claim if old @shop.tongs.hand is none { identical(@shop, old @shop) }
 
   @shop.tongs.cancel_drag()
 }
 
 pub fn lower_by(distance: F32) {
   claim identical(@shop.chisel, old @shop.chisel)
+  claim @shop.tongs.hand is none
 
   take_tongs()
   @shop.tongs.reach_for(@shop.tongs.goal + vec2(0, distance))
 }
 
 pub fn take_new_bar() {
+  claim @shop.tongs.hand is none
+
   take_tongs()
   @shop.take_new_bar()
   turn_page()
@@ -250,6 +271,8 @@ pub fn choose(job: Job) {
 }
 
 pub fn watch(lesson: Lesson) {
+  claim @shop.tongs.hand is none
+
   take_new_bar()
   @teacher = Smith.begin(lesson, edit @shop)
 }

@@ -55,7 +55,9 @@ pub view Room() {
     on.mount={@room_canvas = element}
     on.pointerdown={
       @is_dragging = event.button == 0
-      drag(event)
+      if @is_dragging {
+        session.grab(place_of(event, cameras.wide(aspect_of(event))))
+      }
     }
     on.pointermove={drag(event)}
     on.pointerup={

@@ -1,4 +1,6 @@
 import test_tabs { BrowserTab, css, open_blank_tab }
+import ../shop/station { Station }
+import ../teaching/lessons { Lesson }
 import ../viewer { room_pixel }
 
 with test_tabs
@@ -59,4 +61,44 @@ test "a drag lowers the chisel to the wheel when it's let go there, and not when
   expect destinations(tab) == []
   tab.pointer_up()
   expect destinations(tab) == ["Wheel"]
+}
+
+fn point_low_at(tab: BrowserTab, stop: Station) {
+  (left, top) = room_pixel(tab, F64(stop.x), 70.0)
+  tab.point_at(css("#room"), left, top)
+}
+
+// The mouse is busy, so a button is pressed by the keyboard.
+fn give(tab: BrowserTab, order: Str) {
+  if order.size == 1 { tab.press(order) } else { tab.press_in(order, "enter") }
+}
+
+test "whatever moves the tongs, takes a new bar or starts a lesson ends a drag" {
+  set_time_limit(8m)
+  tab = open_room()
+  keys: List<Text> = ["1", "2", "3", "4", "5", "6", "7", "l", "w", "s", "n"]
+  buttons: List<Text> = Station.all.map(stop => stop.label) + ["Lift out", "New bar"]
+  for order in keys + buttons + Lesson.all.map(lesson => lesson.title) {
+    point_low_at(tab, :forge)
+    tab.pointer_down()
+    expect destinations(tab) == ["Forge"]
+    give(tab, order)
+    tab.press("p")
+    before = tab.screen()
+    point_low_at(tab, :oil)
+    expect tab.screen() == before
+    tab.pointer_up()
+    expect tab.screen() == before
+  }
+}
+
+test "a drag goes on after any other order, and after a C that does nothing" {
+  tab = open_room()
+  point_low_at(tab, :forge)
+  tab.pointer_down()
+  for k, order in ["c", "p", "Oak", "Heat"] {
+    give(tab, order)
+    point_low_at(tab, Station.all[k])
+    expect destinations(tab) == [Station.all[k].label]
+  }
 }

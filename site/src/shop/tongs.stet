@@ -31,6 +31,8 @@ pub type Tongs {
   claim every method {
     if @hand is some(hand) and @destination() == :wheel { hand.seconds >= 1 or @is_down_at_wheel() }
   }
+  // Only a press begins a drag, so one that has ended stays ended.
+  claim every method except [grab, follow] { old @hand is not none or @hand is none }
 
 pub fn Tongs.new() -> Tongs {
   at = vec2(Station.charcoal.x, carry_y)
@@ -61,6 +63,8 @@ pub fn Tongs.is_down_at_wheel(self) -> Bool { @station() == :wheel and @at.y > c
 
 // Heads for this place at once, and ends any drag.
 pub fn Tongs.reach_for(edit self, wanted: Vec2) { (@goal, @hand) = (closest_fit(wanted), none) }
+
+pub fn Tongs.grab(edit self, wanted: Vec2) { @drag_to(wanted) }
 
 pub fn Tongs.drag_to(edit self, wanted: Vec2) {
   seconds: F32 = match @hand {
