@@ -228,6 +228,7 @@ pub fn drag_to(at: Vec2) {
     identical(@shop, old @shop) and identical(@teacher, old @teacher) and @is_paused == old @is_paused
   }
 
+  if @shop.tongs.hand is none { return }
   take_tongs()
   @shop.tongs.drag_to(at - vec2(0, station.chisel_size.y / 2))
 }

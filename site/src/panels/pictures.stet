@@ -39,35 +39,18 @@ fn place_of(event: PointerEvent, camera: Camera2d) -> Vec2 {
   camera.top_left + camera.size * vec2(F32(event.x / event.width), F32(event.y / event.height))
 }
 
+fn place_in_room(event: PointerEvent) -> Vec2 { place_of(event, cameras.wide(aspect_of(event))) }
+
 pub view Room() {
-  var is_dragging = false
-
-  fn drag(event: PointerEvent) {
-    if @is_dragging {
-      session.drag_to(place_of(event, cameras.wide(aspect_of(event))))
-    }
-  }
-
   <canvas
     id="room"
     role="img"
     aria-label="A smithy, with a chisel hanging from tongs. Drag to carry the chisel."
     on.mount={@room_canvas = element}
-    on.pointerdown={
-      @is_dragging = event.button == 0
-      if @is_dragging {
-        session.grab(place_of(event, cameras.wide(aspect_of(event))))
-      }
-    }
-    on.pointermove={drag(event)}
-    on.pointerup={
-      @is_dragging = false
-      session.let_go()
-    }
-    on.pointercancel={
-      @is_dragging = false
-      session.cancel_drag()
-    }
+    on.pointerdown={if event.button == 0 { session.grab(place_in_room(event)) }}
+    on.pointermove={session.drag_to(place_in_room(event))}
+    on.pointerup={session.let_go()}
+    on.pointercancel={session.cancel_drag()}
   ></canvas>
 }
 

@@ -64,15 +64,14 @@ pub fn Tongs.is_down_at_wheel(self) -> Bool { @station() == :wheel and @at.y > c
 // Heads for this place at once, and ends any drag.
 pub fn Tongs.reach_for(edit self, wanted: Vec2) { (@goal, @hand) = (closest_fit(wanted), none) }
 
-pub fn Tongs.grab(edit self, wanted: Vec2) { @drag_to(wanted) }
+pub fn Tongs.grab(edit self, wanted: Vec2) {
+  if @hand is none { @follow(Hand { at: wanted, seconds: 0 }) } else { @drag_to(wanted) }
+}
 
 pub fn Tongs.drag_to(edit self, wanted: Vec2) {
-  seconds: F32 = match @hand {
-    some(hand) if station.nearest(hand.at.x) == station.nearest(wanted.x) => hand.seconds
-    else => 0
-  }
-
-  @follow(Hand { at: wanted, seconds })
+  hand = @hand else return
+  has_stayed = station.nearest(hand.at.x) == station.nearest(wanted.x)
+  @follow(Hand { at: wanted, seconds: if has_stayed { hand.seconds } else { 0 } })
 }
 
 pub fn Tongs.let_go(edit self) {
