@@ -225,7 +225,9 @@ pub fn drag_to(at: Vec2) {
 
   // Once a drag has ended, its pointer moves nothing, and ends neither a lesson nor a pause.
   claim if old @shop.tongs.hand is none {
-    identical(@shop, old @shop) and identical(@teacher, old @teacher) and @is_paused == old @is_paused
+    identical(@shop, old @shop)
+      and identical(@teacher, old @teacher)
+      and @is_paused == old @is_paused
   }
 
   if @shop.tongs.hand is none { return }

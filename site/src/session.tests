@@ -481,3 +481,75 @@ test "a key ends a drag, so moving the mouse and letting go doesn't put the chis
   tab.pointer_up()
   expect destinations(tab) == ["Water"]
 }
+
+// The chisel is left in the water, on a touch screen.
+fn open_with_finished_chisel() -> BrowserTab {
+  tab = open_smithy(has_touch_screen: true)
+  tab.resize(1024, 768)
+  wait(1s)
+  tab.click("New bar")
+  for (label, time) in [("Charcoal", 14s), ("Water", 6s), ("Wheel", 3s)] {
+    tab.click(label)
+    wait(time)
+  }
+
+  tab.click("Flame")
+  expect becomes_true(60s, () => tab.has_text(css(".speech"), "Quench it!"))
+  tab.click("Water")
+  wait(5s)
+  tab
+}
+
+fn touch(tab: BrowserTab, x: F32, y: F64, finger: Int = 1) {
+  (left, top) = room_pixel(tab, F64(x), y)
+  tab.finger_down(css("#room"), left, top, finger: finger)
+}
+
+fn slide(tab: BrowserTab, x: F32, y: F64) {
+  (left, top) = room_pixel(tab, F64(x), y)
+  tab.finger_move(css("#room"), left, top)
+}
+
+test "a second finger that brushes the forge leaves the chisel to the first" {
+  set_time_limit(32m)
+  tab = open_with_finished_chisel()
+  touch(tab, Station.water.x, 80.0)
+  touch(tab, Station.forge.x, 80.0, finger: 2)
+  wait(250ms)
+  tab.finger_up(finger: 2)
+  wait(2s)
+  expect destinations(tab) == ["Water"]
+  expect speech(tab) == ["The edge is right for granite. Try it on the anvil."]
+  slide(tab, Station.water.x, 38.0)
+  wait(1s)
+  look(tab)
+  expect destinations(tab) == []
+  expect room_hue(tab, 102.0, 18.1) == :orange  // This is the brass pivot of the tongs.
+}
+
+// The colors of the blade, from the edge up.
+fn bands(tab: BrowserTab) -> List<viewer.Hue> {
+  look(tab)
+  List.filled_by(12, k => cell_hue(tab, 8, 62 - 2 * k))
+}
+
+test "a second finger on the wall doesn't drop a passing chisel on the wheel" {
+  set_time_limit(32m)
+  tab = open_with_finished_chisel()
+  touch(tab, Station.water.x, 80.0)
+  for step in 1..=6 {
+    slide(tab, Station.water.x + (Station.anvil.x - Station.water.x) * F32(step) / 6, 80.0)
+    if step == 4 { touch(tab, 170, 20.0, finger: 2) }
+    wait(100ms)
+    if step == 4 { tab.finger_up(finger: 2) }
+    wait(150ms)
+  }
+
+  tab.finger_up()
+  wait(3s)
+  expect tab.texts(css(".verdict")) == ["It cuts granite without a mark."]
+  tab.click("Lift out")
+  wait(2s)
+  colors = bands(tab)
+  expect colors.first() == :yellow and colors.has(:purple) and colors.last() == :blue
+}

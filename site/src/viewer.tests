@@ -3,8 +3,9 @@ import shading { Rgb }
 import test_tabs { BrowserTab, css, open_blank_tab, wait }
 
 // Software draws slowly, so the tab gets few frames, and draws only when a test looks.
-pub fn open_smithy() -> BrowserTab {
+pub fn open_smithy(has_touch_screen: Bool = false) -> BrowserTab {
   tab = open_blank_tab()
+  if has_touch_screen { tab.add_touch_screen() }
   tab.add_gpu()
   tab.resize(1000, 700)
   tab.set_frame_rate(4)
