@@ -212,22 +212,33 @@ fn skip_the_wait() {
 }
 
 // Begins a drag, which brings the middle of the chisel to this place.
-pub fn grab(at: Vec2) {
-  claim identical(@shop.chisel, old @shop.chisel)
-  claim @shop.tongs.hand is not none
-
-  take_tongs()
-  @shop.tongs.grab(at - vec2(0, station.chisel_size.y / 2))
-}
-
-pub fn drag_to(at: Vec2) {
+pub fn grab(pointer: Int, at: Vec2) {
   claim identical(@shop.chisel, old @shop.chisel)
 
-  // Once a drag has ended, its pointer moves nothing, and ends neither a lesson nor a pause.
-  claim if old @shop.tongs.hand is none {
+  // A press during another pointer's drag does nothing. Any other press has the tongs.
+  claim if old @shop.tongs.hand is some(hand) and hand.pointer != pointer {
     identical(@shop, old @shop)
       and identical(@teacher, old @teacher)
       and @is_paused == old @is_paused
+  } else {
+    @shop.tongs.hand?.pointer == pointer and @teacher is none
+  }
+
+  take_tongs()
+  @shop.tongs.grab(pointer, at - vec2(0, station.chisel_size.y / 2))
+}
+
+pub fn drag_to(pointer: Int, at: Vec2) {
+  claim identical(@shop.chisel, old @shop.chisel)
+
+  // A pointer that has no drag, or whose drag has ended, moves nothing, and ends neither a lesson
+  // nor a pause.
+  claim if old @shop.tongs.hand?.pointer != pointer {
+    identical(@shop, old @shop)
+      and identical(@teacher, old @teacher)
+      and @is_paused == old @is_paused
+  } else {
+    @shop.tongs.hand?.pointer == pointer
   }
 
   if @shop.tongs.hand is none { return }
@@ -235,16 +246,24 @@ pub fn drag_to(at: Vec2) {
   @shop.tongs.drag_to(at - vec2(0, station.chisel_size.y / 2))
 }
 
-pub fn let_go() {
+pub fn let_go(pointer: Int) {
   claim identical(@shop.chisel, old @shop.chisel)
-  claim if old @shop.tongs.hand is none { identical(@shop, old @shop) }
+  claim if old @shop.tongs.hand?.pointer != pointer {
+    identical(@shop, old @shop)
+  } else {
+    @shop.tongs.hand is none
+  }
 
   @shop.tongs.let_go()
 }
 
-pub fn cancel_drag() {
+pub fn cancel_drag(pointer: Int) {
   claim identical(@shop.chisel, old @shop.chisel)
-  claim if old @shop.tongs.hand is none { identical(@shop, old @shop) }
+  claim if old @shop.tongs.hand?.pointer != pointer {
+    identical(@shop, old @shop)
+  } else {
+    @shop.tongs.hand is none
+  }
 
   @shop.tongs.cancel_drag()
 }

@@ -47,10 +47,10 @@ pub view Room() {
     role="img"
     aria-label="A smithy, with a chisel hanging from tongs. Drag to carry the chisel."
     on.mount={@room_canvas = element}
-    on.pointerdown={if event.button == 0 { session.grab(place_in_room(event)) }}
-    on.pointermove={session.drag_to(place_in_room(event))}
-    on.pointerup={session.let_go()}
-    on.pointercancel={session.cancel_drag()}
+    on.pointerdown={if event.button == 0 { session.grab(event.id, place_in_room(event)) }}
+    on.pointermove={session.drag_to(event.id, place_in_room(event))}
+    on.pointerup={session.let_go(event.id)}
+    on.pointercancel={session.cancel_drag(event.id)}
   ></canvas>
 }
 

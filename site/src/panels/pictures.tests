@@ -102,3 +102,74 @@ test "a drag goes on after any other order, and after a C that does nothing" {
     expect destinations(tab) == [Station.all[k].label]
   }
 }
+
+table Pointer | finger: Int? {
+  mouse       | none
+  thumb       | 1
+  forefinger  | 2
+}
+
+// A pointer that's moved is put down first, unless it's down already.
+type Gesture = move(Pointer, Station) | let_go(Pointer) | cancel_touch | lift_out
+
+fn put_down(tab: BrowserTab, pointer: Pointer, stop: Station) {
+  if pointer.finger is some(finger) {
+    (left, top) = room_pixel(tab, F64(stop.x), 70.0)
+    tab.finger_down(css("#room"), left, top, finger: finger)
+  } else {
+    point_low_at(tab, stop)
+    tab.pointer_down()
+  }
+}
+
+fn slide(tab: BrowserTab, pointer: Pointer, stop: Station) {
+  finger = pointer.finger else return point_low_at(tab, stop)
+  (left, top) = room_pixel(tab, F64(stop.x), 70.0)
+  tab.finger_move(css("#room"), left, top, finger: finger)
+}
+
+fn let_go(tab: BrowserTab, pointer: Pointer) {
+  if pointer.finger is some(finger) { tab.finger_up(finger: finger) } else { tab.pointer_up() }
+}
+
+test "however many pointers are down, a drag is worked only by the one that began it" (
+  gestures: [Gesture; 16],
+) {
+  set_time_limit(16m)
+  tab = open_room()
+  var down = List<Pointer>(), drag: (Pointer, Station)? = none, chosen: Station? = none
+  for gesture in gestures {
+    match gesture {
+      :move(pointer, stop) => {
+        is_press = not down.has(pointer)
+        if is_press {
+          put_down(tab, pointer, stop)
+          down.push(pointer)
+        } else {
+          slide(tab, pointer, stop)
+        }
+
+        // No time passes here, so a drag goes on waiting above the wheel.
+        if (is_press and drag is none) or drag?.0 == pointer {
+          (drag, chosen) = ((pointer, stop), if stop == :wheel { none } else { stop })
+        }
+      }
+      :let_go(pointer) => {
+        if down.has(pointer) { let_go(tab, pointer) }
+        down.retain(other => other != pointer)
+        if drag is some((holder, stop)) and holder == pointer { (drag, chosen) = (none, stop) }
+      }
+      :cancel_touch => {
+        if down.any(pointer => pointer != :mouse) { tab.cancel_touch() }
+        down.retain(pointer => pointer == :mouse)
+        if drag?.0 != :mouse { drag = none }
+      }
+      :lift_out => {
+        tab.press("l")
+        (drag, chosen) = (none, none)
+      }
+    }
+
+    expect destinations(tab) == if chosen is some(stop) { [stop.label] } else { [] }
+  }
+}

@@ -53,7 +53,7 @@ test "however they're tugged, the tongs stop within three seconds, and clear of 
   var shop = Smithy()
   for tug in tugs {
     wanted = vec2(F32(tug.x % 300), F32(tug.y))
-    if tug.is_drag { shop.tongs.grab(wanted) } else { shop.tongs.reach_for(wanted) }
+    if tug.is_drag { shop.tongs.grab(1, wanted) } else { shop.tongs.reach_for(wanted) }
     for _ in 0..tug.steps { shop.tongs.step(step_seconds) }
   }
 
@@ -71,7 +71,7 @@ test "however they're tugged, the tongs stop within three seconds, and clear of 
 
 test "the skipped time isn't a hand's second at the wheel, so the chisel keeps its colors" {
   var shop = after_visits([(:charcoal, 2)])
-  shop.tongs.grab(vec2(Station.wheel.x, 64))
+  shop.tongs.grab(1, vec2(Station.wheel.x, 64))
   wait_steps(edit shop, 50)
   color = shop.chisel.color(shape.edge)
   cool_within(edit shop, 130)

@@ -14,8 +14,9 @@ const top_speed: F32 = 170
 // The wheel takes colors off, so a hand has to stay this long to show that it isn't just passing.
 const seconds_to_stay: F32 = 1
 
-// Where a drag wants the chisel's head, and how long it has stayed at that station.
-pub data Hand { at: Vec2, seconds: F32 }
+// The pointer that began a drag, where it wants the chisel's head, and how long it has stayed at
+// that station.
+pub data Hand { pointer: Int, at: Vec2, seconds: F32 }
 
 // `at` is the middle of the chisel's head. `retreat` goes from 0 to 1 as the tongs leave the chisel
 // standing on the anvil. There's a `hand` for as long as a drag goes on.
@@ -31,8 +32,8 @@ pub type Tongs {
   claim every method {
     if @hand is some(hand) and @destination() == :wheel { hand.seconds >= 1 or @is_down_at_wheel() }
   }
-  // Only a press begins a drag, so one that has ended stays ended.
-  claim every method except [grab, follow] { old @hand is not none or @hand is none }
+  // Only a press begins a drag, so one that has ended stays ended, and none changes hands.
+  claim every method except [grab, follow] { @hand is none or @hand?.pointer == old @hand?.pointer }
 
 pub fn Tongs.new() -> Tongs {
   at = vec2(Station.charcoal.x, carry_y)
@@ -64,14 +65,14 @@ pub fn Tongs.is_down_at_wheel(self) -> Bool { @station() == :wheel and @at.y > c
 // Heads for this place at once, and ends any drag.
 pub fn Tongs.reach_for(edit self, wanted: Vec2) { (@goal, @hand) = (closest_fit(wanted), none) }
 
-pub fn Tongs.grab(edit self, wanted: Vec2) {
-  if @hand is none { @follow(Hand { at: wanted, seconds: 0 }) } else { @drag_to(wanted) }
+pub fn Tongs.grab(edit self, pointer: Int, wanted: Vec2) {
+  if @hand is none { @follow(Hand { pointer, at: wanted, seconds: 0 }) } else { @drag_to(wanted) }
 }
 
 pub fn Tongs.drag_to(edit self, wanted: Vec2) {
   hand = @hand else return
   has_stayed = station.nearest(hand.at.x) == station.nearest(wanted.x)
-  @follow(Hand { at: wanted, seconds: if has_stayed { hand.seconds } else { 0 } })
+  @follow(Hand { ..hand, at: wanted, seconds: if has_stayed { hand.seconds } else { 0 } })
 }
 
 pub fn Tongs.let_go(edit self) {

@@ -4,7 +4,7 @@ test "however it's tugged, the chisel stays out of the walls and the bench" (tug
   var tongs = Tongs()
   for tug in tugs {
     wanted = vec2(F32(tug.x % 300), F32(tug.y))
-    if tug.is_drag { tongs.grab(wanted) } else { tongs.reach_for(wanted) }
+    if tug.is_drag { tongs.grab(1, wanted) } else { tongs.reach_for(wanted) }
     for _ in 0..tug.steps {
       tongs.step(1.0 / 60.0)
       expect tongs.at.y <= tongs.station().lowest

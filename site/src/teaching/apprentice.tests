@@ -49,7 +49,7 @@ pub fn Apprentice.follow(self, edit shop: Smithy, pace: Pace? = none) -> List<Te
       done += 1
     }
 
-    if ahead.pop() is some(place) { shop.tongs.grab(place) } else { shop.tongs.let_go() }
+    if ahead.pop() is some(place) { shop.tongs.grab(1, place) } else { shop.tongs.let_go() }
     shop.step()
   }
 
@@ -91,7 +91,7 @@ pub fn hardened(job: Job) -> Smithy {
 // Moves the hand evenly to this place, and doesn't let go.
 pub fn drag(edit shop: Smithy, to: Vec2, steps: Int) {
   for place in stroke(hand_of(shop), to, steps) {
-    shop.tongs.grab(place)
+    shop.tongs.grab(1, place)
     shop.step()
   }
 }
