@@ -224,8 +224,9 @@ pub fn grab(pointer: Int, at: Vec2) {
     @shop.tongs.hand?.pointer == pointer and @teacher is none
   }
 
+  if not @shop.tongs.is_free_for(pointer) { return }
   take_tongs()
-  @shop.tongs.grab(pointer, at - vec2(0, station.chisel_size.y / 2))
+  @shop.tongs.grab(pointer, head_for(at))
 }
 
 pub fn drag_to(pointer: Int, at: Vec2) {
@@ -241,10 +242,12 @@ pub fn drag_to(pointer: Int, at: Vec2) {
     @shop.tongs.hand?.pointer == pointer
   }
 
-  if @shop.tongs.hand is none { return }
+  if not @shop.tongs.is_held_by(pointer) { return }
   take_tongs()
-  @shop.tongs.drag_to(at - vec2(0, station.chisel_size.y / 2))
+  @shop.tongs.drag_to(head_for(at))
 }
+
+fn head_for(middle: Vec2) -> Vec2 { middle - vec2(0, station.chisel_size.y / 2) }
 
 pub fn let_go(pointer: Int) {
   claim identical(@shop.chisel, old @shop.chisel)
@@ -254,7 +257,7 @@ pub fn let_go(pointer: Int) {
     @shop.tongs.hand is none
   }
 
-  @shop.tongs.let_go()
+  if @shop.tongs.is_held_by(pointer) { @shop.tongs.let_go() }
 }
 
 pub fn cancel_drag(pointer: Int) {
@@ -265,7 +268,7 @@ pub fn cancel_drag(pointer: Int) {
     @shop.tongs.hand is none
   }
 
-  @shop.tongs.cancel_drag()
+  if @shop.tongs.is_held_by(pointer) { @shop.tongs.cancel_drag() }
 }
 
 pub fn lower_by(distance: F32) {

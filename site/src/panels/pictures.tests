@@ -173,3 +173,29 @@ test "however many pointers are down, a drag is worked only by the one that bega
     expect destinations(tab) == if chosen is some(stop) { [stop.label] } else { [] }
   }
 }
+
+// If the page missed that, the drag would never end, and would keep every other pointer out.
+test "a drag ends when it's let go outside the room, or behind the list of keys" {
+  set_time_limit(8m)
+  pointer = each(Pointer.mouse, Pointer.thumb)
+  tab = open_room()
+  put_down(tab, pointer, :forge)
+  put_down(tab, :forefinger, :oil)
+  let_go(tab, :forefinger)
+  if each(false, true) {
+    tab.press("?")
+    let_go(tab, pointer)
+    tab.press("escape")
+  } else {
+    if pointer == :mouse {
+      tab.point_at(css("#room"), 150.0, 600.0)
+    } else {
+      tab.finger_move(css("#room"), 150.0, 600.0)
+    }
+
+    let_go(tab, pointer)
+  }
+
+  put_down(tab, :forefinger, :water)
+  expect destinations(tab) == ["Water"]
+}

@@ -65,7 +65,14 @@ pub fn Tongs.is_down_at_wheel(self) -> Bool { @station() == :wheel and @at.y > c
 // Heads for this place at once, and ends any drag.
 pub fn Tongs.reach_for(edit self, wanted: Vec2) { (@goal, @hand) = (closest_fit(wanted), none) }
 
+pub fn Tongs.is_held_by(self, pointer: Int) -> Bool { @hand?.pointer == pointer }
+
+pub fn Tongs.is_free_for(self, pointer: Int) -> Bool { @hand is none or @is_held_by(pointer) }
+
+// Begins a drag, or goes on with this pointer's.
 pub fn Tongs.grab(edit self, pointer: Int, wanted: Vec2) {
+  require @is_free_for(pointer)
+
   if @hand is none { @follow(Hand { pointer, at: wanted, seconds: 0 }) } else { @drag_to(wanted) }
 }
 
