@@ -1,4 +1,6 @@
-import test_tabs { BrowserTab, becomes_true, css, open_blank_tab, open_tab, role, wait }
+import test_tabs {
+  BoundingBox, BrowserTab, becomes_true, css, open_blank_tab, open_tab, role, wait,
+}
 import ./viewer { cell_hue, cell_pixel, drag_to, hue_at, look, open_smithy, room_hue }
 
 with test_tabs
@@ -189,8 +191,8 @@ test "the smith keeps the chisel in the water, calls the quench, and owns up to 
 }
 
 // These are about the longest words that the smith has.
-fn open_with_long_advice(width: Int, height: Int) -> BrowserTab {
-  tab = open_smithy()
+fn open_with_long_advice(width: Int, height: Int, has_touch_screen: Bool = false) -> BrowserTab {
+  tab = open_smithy(has_touch_screen: has_touch_screen)
   tab.resize(width, height)
   tab.click("Forge")
   wait(9s)
@@ -265,5 +267,30 @@ test "a small window has room for the smith's words and all six lessons" {
     tab.resize(width, 700)
     last = tab.bounding_box("Too hot for water")
     expect last.y + last.height <= 700.0
+  }
+}
+
+const sideways_phones = [(844, 390), (800, 360), (667, 375), (932, 430)]
+
+fn is_in_view(bounds: BoundingBox, width: Int, height: Int) -> Bool {
+  // The page scrolls by whole pixels, and its parts needn't end on one.
+  bounds.x >= 0.0
+    and bounds.y > -1.0
+    and bounds.x + bounds.width <= F64(width)
+    and bounds.y + bounds.height < F64(height + 1)
+}
+
+test "a sideways phone shows the whole room, the stations and the smith's words at once" {
+  set_time_limit(16m)
+  tab = open_with_long_advice(844, 390, has_touch_screen: true)
+  for (width, height) in sideways_phones {
+    tab.resize(width, height)
+    expect tab.bounding_box(css("main")).y == 0.0 and not tab.overflows_horizontally(css("html"))
+    (room, speech) = (tab.bounding_box(css("#room")), tab.bounding_box(css(".speech")))
+    expect is_in_view(room, width, height) and is_in_view(speech, width, height)
+    expect room.height >= 220.0 and not room.overlaps(speech)
+    buttons = tab.bounding_boxes(css(".stations button"))
+    expect buttons.size == 7 and buttons.all(button => is_in_view(button, width, height))
+    for k in 1..7 { expect not buttons[k].overlaps(buttons[k - 1]) }
   }
 }
