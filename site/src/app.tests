@@ -294,3 +294,61 @@ test "a sideways phone shows the whole room, the stations and the smith's words 
     for k in 1..7 { expect not buttons[k].overlaps(buttons[k - 1]) }
   }
 }
+
+// The room takes every swipe that begins on it, so it must never be able to fill the screen.
+test "a touch screen of any shape has space to swipe, however far it's scrolled" {
+  set_time_limit(8m)
+  tab = open_on_touch_screen()
+  for width in 320..=1400 by 72 {
+    for height in 280..=840 by 40 {
+      tab.resize(width, height)
+      room = tab.bounding_box(css("#room"))
+      expect max(F64(width) - room.width, F64(height) - room.height) >= 16.0
+      expect not tab.overflows_horizontally(css("html"))
+    }
+  }
+}
+
+fn open_on_touch_screen() -> BrowserTab {
+  tab = open_blank_tab()
+  tab.add_touch_screen()
+  tab.visit("/")
+  tab
+}
+
+// Swipes along the screen's right side, and returns whether that scrolled anything.
+fn swipe(tab: BrowserTab, width: Int, from: F64, to: F64) -> Bool {
+  before = tab.bounding_box(css(".balance"))
+  (x, top) = (F64(width) - 40.0, tab.bounding_box(css("main")).y)
+  tab.finger_down(css("main"), x, from - top)
+  tab.finger_move(css("main"), x, to - top)
+  tab.finger_up()
+  tab.bounding_box(css(".balance")) != before
+}
+
+test "swipes alone reach all of a sideways phone's page, and then its top again" {
+  set_time_limit(8m)
+  (width, height) = sideways_phones[each(0..4)]
+  tab = open_on_touch_screen()
+  tab.click(role(:tab, "Ledger"))
+  tab.resize(width, height)
+  while swipe(tab, width, 150.0, 230.0) {}
+  var unseen = [
+    ".segmented",
+    ".toolbar",
+    ".inspector [role=tablist]",
+    "#close-up",
+    ".readout",
+    ".lessons",
+    ".notebook",
+  ].map(part => css(part))
+  loop {
+    unseen.retain(part => not is_in_view(tab.bounding_box(part), width, height))
+    if not swipe(tab, width, 190.0, 150.0) { break }
+  }
+
+  expect unseen == []
+  while swipe(tab, width, 150.0, 230.0) {}
+  expect tab.bounding_box(css("main")).y == 0.0
+  expect tab.has_text(css(".guide"), "The smith is showing you.")
+}
