@@ -91,7 +91,8 @@ h1 {
 .chart .key { position: absolute; bottom: 0.1rem; right: 0.4rem; display: flex; gap: 0.75rem; font-size: 0.72rem; }
 .level { position: absolute; inset-inline: 0; padding-right: 0.4rem; translate: 0 -100%; font-size: 0.7rem; line-height: 1.1; text-align: right; color: var(--muted-foreground); border-bottom: 1px dashed #4d4038; }
 
-@media (max-width: 56rem) {
+/* A narrow window, or a sideways phone of any width, has a page that scrolls. */
+@media (max-width: 56rem), (pointer: coarse) and (min-aspect-ratio: 3/2) and (max-height: 32rem) {
   main { grid-template: "header" auto "stage" 56vw "hint" auto "speech" auto "inspector" auto "lessons" auto "notebook" 16rem / minmax(0, 1fr); height: auto; }
   .desk, .guide { display: contents; }
   .guide > small { grid-area: hint; padding: 0.6rem 1rem 0.2rem; }
@@ -102,4 +103,21 @@ h1 {
   .inspector [role="tabpanel"] { flex: none; }
   /* The close-up gets what the first screen has left, so that the edge is in view with the stations and the smith's words. */
   #close-up { flex: none; height: clamp(13rem, 100svh - 56vw - 19.25rem, 24rem); }
+}
+
+/* The room takes every swipe, so a sideways phone has a column beside it to scroll by. */
+@media (pointer: coarse) and (min-aspect-ratio: 3/2) and (max-height: 32rem) {
+  main {
+    grid-template:
+      "header header" auto
+      "stage speech" 1fr
+      "stage hint" auto
+      "inspector inspector" auto
+      "lessons lessons" auto
+      "notebook notebook" 16rem
+      / minmax(0, 2fr) minmax(0, 1fr);
+  }
+  /* The first screen also has a header of two rows, and the stations' buttons hang a little below the room. */
+  .stage { height: min(35vw, 100svh - 6.5rem); margin-bottom: 0.5rem; }
+  #close-up { height: calc(100svh - 6rem); }
 }

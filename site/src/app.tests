@@ -352,3 +352,12 @@ test "swipes alone reach all of a sideways phone's page, and then its top again"
   expect tab.bounding_box(css("main")).y == 0.0
   expect tab.has_text(css(".guide"), "The smith is showing you.")
 }
+
+test "only a sideways phone has the smith's words beside the room" {
+  tab = open_on_touch_screen()
+  for (width, height) in [(390, 800), (320, 480), (768, 1024), (960, 540), (1024, 768)] {
+    tab.resize(width, height)
+    room = tab.bounding_box(css("#room"))
+    expect tab.bounding_box(css(".speech")).y > room.y + room.height
+  }
+}
