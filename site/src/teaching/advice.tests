@@ -551,3 +551,45 @@ test "an edge that has lost its carbon in the forge goes back to the charcoal" {
   expect next_step(shop)
     == "It's hot enough, but the blade needs a longer soak in the charcoal. Water may crack it."
 }
+
+const lower_it_through = "Lower it all the way, so that it heats right through."
+const plunge_it = "That's enough carbon, and enough heat. Plunge it in oil or water."
+
+// A new bar, after this many presses of S.
+fn lowered(presses: Int) -> Smithy {
+  var shop = Smithy()
+  shop.tongs.reach_for(shop.tongs.goal + vec2(0, 4 * F32(presses)))
+  shop
+}
+
+test "a chisel that's partway into the charcoal is to be lowered, until its button is pressed" {
+  var shop = lowered(each(6, 2, 3))
+  wait_steps(edit shop, 20 * 60)
+  expect next_step(shop) == lower_it_through
+  shop.carry_to(:charcoal)
+  expect next_step(shop) != lower_it_through
+}
+
+test "halfway into the charcoal and then all the way, it's ready within four seconds" {
+  var shop = lowered(6)
+  wait_steps(edit shop, 20 * 60)
+  spend(edit shop, 4, :charcoal)
+  expect next_step(shop) == plunge_it
+}
+
+test "the plunge is still called short of the bottom" {
+  var shop = lowered(8)
+  wait_steps(edit shop, 5 * 60)
+  expect next_step(shop) == lower_it_through
+  wait_steps(edit shop, 7 * 60)
+  expect next_step(shop) == plunge_it
+}
+
+test "a chisel that's sent to the charcoal by its button is never to be lowered" {
+  var shop = Smithy()
+  shop.carry_to(:charcoal)
+  for _ in 0..20 * 60 {
+    expect not next_step(shop).contains("Lower")
+    shop.step()
+  }
+}
