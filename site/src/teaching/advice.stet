@@ -160,10 +160,19 @@ fn advise(shop: Smithy) -> Advice {
   claim if is_edge_past_its_heat(shop) { result is not (:warm_to_color | :warm_again | :lower) }
 
   // Nobody is left warming a chisel that's too high in the flame, and no other is to be lowered.
-  claim if is_short_of_the_bottom(shop) {
+  claim if is_short_of_the_bottom(shop, :flame) {
     result is not (:warm_to_color | :warm_again)
   } else {
     result != :lower
+  }
+
+  // Nor is anyone sent to the charcoal or the forge, or kept there, who's only partway into it.
+  claim if is_short_of_the_bottom(shop, :charcoal) {
+    result is not (:pack | :soak_longer | :harden_again | :heat_through(:charcoal))
+  }
+
+  claim if is_short_of_the_bottom(shop, :forge) {
+    result is not (:reheat(_) | :heat_through(:forge))
   }
 
   if shop.chisel.crack() is some(cause) { return :give_up(cause) }
@@ -197,9 +206,8 @@ spec fn is_edge_wet(shop: Smithy) -> Bool {
 }
 
 // This goes by where the tongs are heading, so a chisel that's on its way down isn't short.
-spec fn is_short_of_the_bottom(shop: Smithy) -> Bool {
-  station.nearest(shop.tongs.goal.x) == :flame
-    and tongs.clear_y < shop.tongs.goal.y < Station.flame.lowest
+spec fn is_short_of_the_bottom(shop: Smithy, fire: Station) -> Bool {
+  station.nearest(shop.tongs.goal.x) == fire and tongs.clear_y < shop.tongs.goal.y < fire.lowest
 }
 
 spec fn is_edge_hard_enough(shop: Smithy) -> Bool {

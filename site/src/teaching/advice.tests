@@ -593,3 +593,29 @@ test "a chisel that's sent to the charcoal by its button is never to be lowered"
     shop.step()
   }
 }
+
+// What's said at the bottom is the measure, since only the tongs' goal differs.
+test "at any depth in the charcoal or the forge, only the advice that names that fire changes" (
+  was_hardened: Bool,
+  visits: [Visit; 2],
+) {
+  var shop = if was_hardened { hardened(:granite) } else { Smithy() }
+  for visit in visits {
+    hold_high(edit shop, visit.stop, visit.presses)
+    wait_steps(edit shop, visit.seconds * 60)
+    for fire in [Station.charcoal, Station.forge] { expect_advice_at_each_depth(shop, fire) }
+  }
+}
+
+fn expect_advice_at_each_depth(take shop: Smithy, fire: Station) {
+  shop.carry_to(fire)
+  at_bottom = next_step(shop)
+  expect not at_bottom.contains("Lower")
+  report = if shop.marks is some(marks) and damage(marks) is some(words) { "{words} " } else { "" }
+  warning = if at_bottom.ends_with("Water may crack it.") { " Water may crack it." } else { "" }
+  for height in [F32(24), 28, 28.5, 48, 63.5] {
+    shop.tongs.reach_for(vec2(fire.x, height))
+    is_due = height > 28 and at_bottom.contains(fire.name)
+    expect next_step(shop) == if is_due { "{report}{lower_it_through}{warning}" } else { at_bottom }
+  }
+}
