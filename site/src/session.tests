@@ -553,3 +553,16 @@ test "a second finger on the wall doesn't drop a passing chisel on the wheel" {
   colors = bands(tab)
   expect colors.first() == :yellow and colors.has(:purple) and colors.last() == :blue
 }
+
+test "the smith says to lower a chisel that S has put halfway into the charcoal" {
+  set_time_limit(16m)
+  tab = open_with_new_bar()
+  for _ in 0..6 { tab.press("s") }
+  wait(20s)
+  expect destinations(tab) == ["Charcoal"]
+  expect speech(tab) == ["Lower it all the way, so that it heats right through."]
+  tab.click("Charcoal")
+  expect speech(tab) == ["The edge is hot, but the core needs longer in the charcoal."]
+  wait(4s)
+  expect speech(tab) == ["That's enough carbon, and enough heat. Plunge it in oil or water."]
+}

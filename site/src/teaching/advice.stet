@@ -30,6 +30,7 @@ type Advice =
   | soak_longer
   | reheat(Softness)
   | heat_through(Station)
+  | lower_into_fire
   | plunge
   | hurry
   | keep_in(Medium)
@@ -71,6 +72,7 @@ fn Advice.words(self, job: Job, baths: Str = "oil or water") -> Text {
     :reheat(:too_slow) => "It cooled too slowly. Heat it in the forge, and then quench it."
     :reheat(_) => "It has its carbon. Heat it in the forge, and then quench it."
     :heat_through(fire) => "The edge is hot, but the core needs longer in the {fire.name}."
+    :lower_into_fire => "Lower it all the way, so that it heats right through."
     :plunge => "That's enough carbon, and enough heat. Plunge it in {baths}."
     :hurry => "It's losing its heat. It has to cool fast now, or it won't harden."
     :keep_in(bath) => "Keep it in the {bath.name}, until it's cool right through."
@@ -88,6 +90,16 @@ fn Advice.words(self, job: Job, baths: Str = "oil or water") -> Text {
     :give_up(:overheated) => "It cracked in the water, because it was overheated. Take a new bar."
     :give_up(:no_lean_core) =>
       "It cracked in the water, because it had no lean core left. Take a new bar."
+  }
+}
+
+// The charcoal or the forge, if the words name one of them.
+fn Advice.fire(self) -> Station? {
+  match self {
+    :pack | :soak_longer | :harden_again => Station.charcoal
+    :reheat(_) => Station.forge
+    :heat_through(fire) => fire
+    else => none
   }
 }
 
@@ -155,8 +167,8 @@ fn advise(shop: Smithy) -> Advice {
     result == :too_fast
   }
 
-  // An edge that's past its color's heat is never sent for more, whatever the wheel has left of its
-  // color.
+  // An edge that's past its color's heat is never sent to the flame for more, whatever the wheel
+  // has left of its color.
   claim if is_edge_past_its_heat(shop) { result is not (:warm_to_color | :warm_again | :lower) }
 
   // Nobody is left warming a chisel that's too high in the flame, and no other is to be lowered.
@@ -175,6 +187,10 @@ fn advise(shop: Smithy) -> Advice {
     result is not (:reheat(_) | :heat_through(:forge))
   }
 
+  claim if result == :lower_into_fire {
+    is_short_of_the_bottom(shop, :charcoal) or is_short_of_the_bottom(shop, :forge)
+  }
+
   if shop.chisel.crack() is some(cause) { return :give_up(cause) }
   around_edge = medium_at_edge(shop)
   if around_edge is :oil | :water and not shop.chisel.is_cool() { return :keep_in(around_edge) }
@@ -182,7 +198,7 @@ fn advise(shop: Smithy) -> Advice {
   // The edge is the first to take in carbon, and the first to lose it in the forge.
   carbon = shop.chisel.carbon.amounts
   is_soaked = min(carbon[edge], carbon[behind_edge]) >= full_carbon
-  match shop.chisel.grains[edge] {
+  advice: Advice = match shop.chisel.grains[edge] {
     :soft(reason) if is_soaked => :reheat(reason)
     :soft(_) => :pack
     :hot if not is_soaked => :soak_longer
@@ -191,6 +207,9 @@ fn advise(shop: Smithy) -> Advice {
     :cooling(_) => :hurry
     :hard(hardened) => temper(shop, hardened)
   }
+
+  // Short of the bottom, the core may never get red hot, however long it's left.
+  if advice.fire() is some(fire) and is_too_high(shop, fire) { :lower_into_fire } else { advice }
 }
 
 spec fn is_sound(chisel: Steel, job: Job) -> Bool {
@@ -267,8 +286,11 @@ fn temper(shop: Smithy, hardened: Hardened) -> Advice {
 
 // Short of the bottom, the flame either stays low, or plays so near the edge that its color races.
 fn lower_or(shop: Smithy, warm: Advice) -> Advice {
-  is_too_high = shop.tongs.destination() == :flame and shop.tongs.goal.y < Station.flame.lowest
-  if is_too_high { :lower } else { warm }
+  if is_too_high(shop, :flame) { :lower } else { warm }
+}
+
+fn is_too_high(shop: Smithy, fire: Station) -> Bool {
+  shop.tongs.destination() == fire and shop.tongs.goal.y < fire.lowest
 }
 
 // A shank that's still hot would dent too, so only the edge is judged until every cell has set.
