@@ -566,3 +566,40 @@ test "the smith says to lower a chisel that S has put halfway into the charcoal"
   wait(4s)
   expect speech(tab) == ["That's enough carbon, and enough heat. Plunge it in oil or water."]
 }
+
+fn verdicts(tab: BrowserTab) -> List<Text> { tab.texts(css(".verdict")) }
+
+test "a chisel that's let cool on the anvil is judged cool, even if the hammer had landed" {
+  set_time_limit(16m)
+  tab = open_after_visits([(:charcoal, 14)])
+  tab.click("Anvil")
+  if each(false, true) {
+    wait(3s)
+    expect verdicts(tab) == ["On granite, 936 cells would dent (yellow)."]
+  }
+
+  tab.press("c")
+  for _ in 0..=8 {
+    expect verdicts(tab) == ["On granite, 36 cells would dent (yellow)."]
+    expect speech(tab)
+      == ["The blade dented. It cooled too slowly. Heat it in the forge, and then quench it."]
+    wait(250ms)
+  }
+
+  look(tab)
+  expect (cell_hue(tab, 9, 20), cell_hue(tab, 9, 60)) == (:gray, :yellow)
+}
+
+test "a chisel that tempers itself while it's let cool on the anvil is passed, and praised" {
+  set_time_limit(16m)
+  visits = [(Station.charcoal, 14), (Station.oil, 4)]
+  tab = open_after_visits(visits)
+  tab.click("Anvil")
+  tab.press("c")
+  expect verdicts(tab) == ["It cuts granite without a mark."]
+  expect speech(tab) == ["The edge held. Test it on something else, or take a new bar."]
+  var model = after_visits(visits)
+  model.carry_to(:anvil)
+  wait_to_cool(edit model)
+  expect_cooled_like(tab, model.chisel)
+}
