@@ -193,6 +193,13 @@ pub fn let_it_cool() {
         and Int(@shop.chisel.color(cell)) >= Int((old @shop).chisel.color(cell))
     }
 
+  // On the anvil it has the marks of a blow on the cooled chisel, and anywhere else it has none.
+  claim was_cool or if @shop.tongs.is_on_anvil() {
+    @shop.marks == blow.strike(@shop.chisel, @shop.job)
+  } else {
+    @shop.marks is none
+  }
+
   if @shop.chisel.is_cool() { return }
   take_tongs()
   @shop.leave_to_cool()

@@ -1,7 +1,8 @@
 // Where the tongs leave a chisel to cool, and that the wait does end.
 import shading { vec2 }
+import ../rules/blow { Job }
 import ../rules/shape
-import ../teaching/apprentice { after_visits, wait_steps }
+import ../teaching/apprentice { Bath, after_visits, wait_steps }
 import ./smithy { Smithy, step_seconds, steps_per_second }
 import ./station { Station }
 import ./tongs { carry_y, clear_y }
@@ -77,4 +78,23 @@ test "the skipped time isn't a hand's second at the wheel, so the chisel keeps i
   cool_within(edit shop, 130)
   expect color != :bright and shop.chisel.color(shape.edge) == color
   expect shop.tongs.station() == :wheel and shop.last_at_wheel is none
+}
+
+type Seconds = Int where 1 <= it <= 12
+
+// So the marks that a cooled chisel is given stay true for as long as it's on the anvil.
+test "once a chisel has cooled on the anvil, waiting changes nothing that a blow would find" (
+  bath: Bath,
+  in_charcoal: Seconds,
+  in_bath: Seconds,
+) {
+  set_time_limit(4m)
+  var shop = after_visits([(:charcoal, in_charcoal + 6), (bath.stop, in_bath)])
+  shop.carry_to(:anvil)
+  cool_within(edit shop, 130)
+  cooled = shop.chisel
+  wait_steps(edit shop, 5 * steps_per_second)
+  for job in Job.all {
+    expect blow.strike(shop.chisel, job) == blow.strike(cooled, job)
+  }
 }
