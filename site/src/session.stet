@@ -194,16 +194,21 @@ pub fn let_it_cool() {
     }
 
   // On the anvil it has the marks of a blow on the cooled chisel, and anywhere else it has none.
-  claim was_cool or if @shop.tongs.is_on_anvil() {
-    @shop.marks == blow.strike(@shop.chisel, @shop.job)
-  } else {
-    @shop.marks is none
-  }
+  claim was_cool
+    or if @shop.tongs.is_on_anvil() {
+      @shop.marks == blow.strike(@shop.chisel, @shop.job)
+    } else {
+      @shop.marks is none
+    }
 
   if @shop.chisel.is_cool() { return }
   take_tongs()
   @shop.leave_to_cool()
   skip_the_wait()
+
+  // Any blow that landed during the wait, or before it, was on a chisel that was still hot.
+  @shop.strike_now()
+  if @shop.was_just_struck() { look_through(:cut) }
   proof smithy.stops_out_of_the_fires(@shop)
 }
 

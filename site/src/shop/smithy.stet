@@ -131,6 +131,12 @@ pub proof fn stops_out_of_the_fires(shop: Smithy) {
 // If the chisel is on the anvil, it's struck again.
 pub fn Smithy.choose(edit self, job: Job) { (@job, @marks, @steps_on_anvil) = (job, none, 0) }
 
+// If the chisel is on the anvil, the hammer lands at once, even if it has landed before.
+pub fn Smithy.strike_now(edit self) {
+  @steps_on_anvil = steps_to_strike - 1
+  @work_hammer()
+}
+
 pub fn Smithy.place_of(self, cell: Cell) -> Vec2 { station.place_of(shape.sites[cell], @tongs.at) }
 
 pub fn Smithy.cell_at(self, place: Vec2) -> Cell? {
