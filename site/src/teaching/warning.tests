@@ -2,6 +2,7 @@
 import ../rules/shape { edge }
 import ../rules/treatments { cracked_cells }
 import ../shop/smithy { Smithy, steps_per_second }
+import ../shop/station { Station }
 import ../words { verdict }
 import ./advice { next_step }
 import ./apprentice { Apprentice, Delay, after_visits, spend, wait_steps, wait_until }
@@ -87,4 +88,12 @@ test "water that's chosen up to a second after the last word in its favor cracks
   wait_steps(edit shop, delay)
   spend(edit shop, 6, :water)
   expect cracked_cells(shop.chisel) == []
+}
+
+test "a bar that's soaked through can crack from the moment of the warning, in its next heat" {
+  var shop = after_visits([(:charcoal, 50), (:oil, 12)])
+  shop.carry_to(each(Station.forge, Station.charcoal))
+  wait_until(edit shop, is_warned)
+  spend(edit shop, 6, :water)
+  expect cracked_cells(shop.chisel) != []
 }
