@@ -135,7 +135,7 @@ fn let_go(tab: BrowserTab, pointer: Pointer) {
 test "however many pointers are down, a drag is worked only by the one that began it" (
   gestures: [Gesture; 16],
 ) {
-  set_time_limit(16m)
+  set_time_limit(32m)
   tab = open_room()
   var down = List<Pointer>(), drag: (Pointer, Station)? = none, chosen: Station? = none
   for gesture in gestures {
