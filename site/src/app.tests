@@ -1,20 +1,21 @@
-import test_tabs {
-  BoundingBox, BrowserTab, becomes_true, css, open_blank_tab, open_tab, role, wait,
+import test_tabs { BoundingBox, BrowserTab, becomes_true, css, open_tab, role, wait }
+import ./viewer {
+  cell_hue, cell_pixel, drag_and_drop, figures, hue_at, look, make_visits, open_smithy, room_hue,
+  shows_tongs_raised_at, speech, verdicts,
 }
-import ./viewer { cell_hue, cell_pixel, drag_to, hue_at, look, open_smithy, room_hue }
 
 with test_tabs
 
 test "the chisel follows a drag, and stays where it's let go" {
   set_time_limit(8m)
   tab = open_smithy()
-  drag_to(tab, 140.0, 38.0)
+  drag_and_drop(tab, 140.0, 38.0)
   tab.point_at(css("#room"), 60.0, 200.0)
   wait(2s)
   look(tab)
   expect room_hue(tab, 140.0, 34.0) == :white
   expect room_hue(tab, 133.0, 34.0) == :dark
-  expect room_hue(tab, 140.0, 18.1) == :orange  // This is the brass pivot of the tongs.
+  expect shows_tongs_raised_at(tab, 140)
 }
 
 test "each station is drawn in its place" {
@@ -67,7 +68,7 @@ test "the lenses show heat, carbon and hardness, and an untempered edge is marke
   look(tab)
   expect (cell_hue(tab, 0, 20), cell_hue(tab, 4, 20)) == (:blue, :green)
 
-  drag_to(tab, 102.0, 58.0)
+  drag_and_drop(tab, 102.0, 58.0)
   tab.click(role(:tab, "Heat"))
   wait(1.25s)
   look(tab)
@@ -84,7 +85,7 @@ test "the lenses show heat, carbon and hardness, and an untempered edge is marke
   look(tab)
   expect (cell_hue(tab, 9, 20), cell_hue(tab, 2, 20), cell_hue(tab, 9, 59)) == (:gray, :white, :red)
   expect tab.has_text(css(".verdict"), "cells would chip (red).")
-  expect tab.texts(css(".readout dd"))[2] == "850 HV"
+  expect figures(tab)[2] == "850 HV"
 
   (left, top) = cell_pixel(tab, 9, 20)
   tab.point_at(css("#close-up"), left, top)
@@ -102,12 +103,11 @@ test "a new bar is marked as dented" {
   wait(1s)
   look(tab)
   expect room_hue(tab, 187.0, 36.0) == :gray  // The hammer has come down on the chisel's head.
-  expect tab.texts(css(".speech"))
-    == ["The blade dented. The blade needs carbon. Pack it in the charcoal."]
-  expect tab.texts(css(".verdict")) == ["On oak, 60 cells would dent (yellow)."]
+  expect speech(tab) == ["The blade dented. The blade needs carbon. Pack it in the charcoal."]
+  expect verdicts(tab) == ["On oak, 60 cells would dent (yellow)."]
   expect tab.count(css(".verdict.sound")) == 0
   expect room_hue(tab, 188.0, 73.0) == :orange  // The block is of oak.
-  expect tab.texts(css(".readout dd")) == ["20 °C", "0.18%", "142 HV"]
+  expect figures(tab) == ["20 °C", "0.18%", "142 HV"]
   expect (cell_hue(tab, 9, 48), cell_hue(tab, 9, 56)) == (:gray, :yellow)
 
   // The ring goes to the cell that's pointed at, and is a little more than two cells wide.
@@ -171,7 +171,7 @@ test "the smith keeps the chisel in the water, calls the quench, and owns up to 
   wait(16s)
   tab.click("Water")
   wait(1.5s)
-  expect tab.texts(css(".speech")) == ["Keep it in the water, until it's cool right through."]
+  expect speech(tab) == ["Keep it in the water, until it's cool right through."]
   wait(4.5s)
   expect tab.has_text(css(".speech"), "polish it on the wheel")
   tab.click("Wheel")
@@ -179,8 +179,7 @@ test "the smith keeps the chisel in the water, calls the quench, and owns up to 
   tab.click("Flame")
   tab.press("w")
   tab.press("w")
-  expect tab.texts(css(".speech"))
-    == ["Lower it all the way, so that the flame plays on the shank."]
+  expect speech(tab) == ["Lower it all the way, so that the flame plays on the shank."]
   expect becomes_true(10s, () => tab.has_text(css(".speech"), "Quench it!"))
   tab.click("Water")
   wait(5s)
@@ -191,24 +190,18 @@ test "the smith keeps the chisel in the water, calls the quench, and owns up to 
 }
 
 // These are about the longest words that the smith has.
-fn open_with_long_advice(width: Int, height: Int, has_touch_screen: Bool = false) -> BrowserTab {
-  tab = open_smithy(has_touch_screen: has_touch_screen)
-  tab.resize(width, height)
-  tab.click("Forge")
-  wait(9s)
-  tab.click("Anvil")
-  wait(3s)
-  expect tab.texts(css(".speech")) == [
+fn get_long_advice(tab: BrowserTab) {
+  make_visits(tab, [(:forge, 9), (:anvil, 3)])
+  expect speech(tab) == [
     "The head and the blade dented. "
       + "It's hot enough, but the blade needs a longer soak in the charcoal. Water may crack it.",
   ]
-
-  tab
 }
 
 test "a phone shows the stations, the smith's words and the whole close-up at once" {
   set_time_limit(16m)
-  tab = open_with_long_advice(390, 800)
+  tab = open_smithy(width: 390, height: 800)
+  get_long_advice(tab)
   expect tab.bounding_box(css("header")).y == 0.0 and not tab.overflows_horizontally(css("html"))
   var above = 0.0
   for part in [".stations button:last-child", ".speech", "#close-up"] {
@@ -249,10 +242,7 @@ test "a phone shows all that it did, and the button for cooling, once the chisel
 }
 
 test "a touch screen's larger buttons still fit a phone's one row, above the whole close-up" {
-  tab = open_blank_tab()
-  tab.add_touch_screen()
-  tab.resize(390, 800)
-  tab.visit("/")
+  tab = open_smithy(width: 390, height: 800, has_touch_screen: true, has_gpu: false)
   tab.click("New bar")
   (first, last) = (tab.bounding_box("Lift out"), tab.bounding_box("Pause"))
   expect first.y == last.y and last.x + last.width <= 390.0
@@ -262,7 +252,8 @@ test "a touch screen's larger buttons still fit a phone's one row, above the who
 
 test "a small window has room for the smith's words and all six lessons" {
   set_time_limit(16m)
-  tab = open_with_long_advice(1000, 700)
+  tab = open_smithy()
+  get_long_advice(tab)
   for width in [910, 1000, 1220, 1440] {
     tab.resize(width, 700)
     last = tab.bounding_box("Too hot for water")
@@ -282,7 +273,8 @@ fn is_in_view(bounds: BoundingBox, width: Int, height: Int) -> Bool {
 
 test "a sideways phone shows the whole room, the stations and the smith's words at once" {
   set_time_limit(16m)
-  tab = open_with_long_advice(844, 390, has_touch_screen: true)
+  tab = open_smithy(width: 844, height: 390, has_touch_screen: true)
+  get_long_advice(tab)
   for (width, height) in sideways_phones {
     tab.resize(width, height)
     expect tab.bounding_box(css("main")).y == 0.0 and not tab.overflows_horizontally(css("html"))
@@ -298,7 +290,7 @@ test "a sideways phone shows the whole room, the stations and the smith's words 
 // The room takes every swipe that begins on it, so it must never be able to fill the screen.
 test "a touch screen of any shape has space to swipe, however far it's scrolled" {
   set_time_limit(8m)
-  tab = open_on_touch_screen()
+  tab = open_smithy(has_touch_screen: true, has_gpu: false)
   for width in 320..=1400 by 72 {
     for height in 280..=840 by 40 {
       tab.resize(width, height)
@@ -307,13 +299,6 @@ test "a touch screen of any shape has space to swipe, however far it's scrolled"
       expect not tab.overflows_horizontally(css("html"))
     }
   }
-}
-
-fn open_on_touch_screen() -> BrowserTab {
-  tab = open_blank_tab()
-  tab.add_touch_screen()
-  tab.visit("/")
-  tab
 }
 
 // Swipes along the screen's right side, and returns whether that scrolled anything.
@@ -329,7 +314,7 @@ fn swipe(tab: BrowserTab, width: Int, from: F64, to: F64) -> Bool {
 test "swipes alone reach all of a sideways phone's page, and then its top again" {
   set_time_limit(8m)
   (width, height) = sideways_phones[each(0..4)]
-  tab = open_on_touch_screen()
+  tab = open_smithy(has_touch_screen: true, has_gpu: false)
   tab.click(role(:tab, "Ledger"))
   tab.resize(width, height)
   while swipe(tab, width, 150.0, 230.0) {}
@@ -354,7 +339,7 @@ test "swipes alone reach all of a sideways phone's page, and then its top again"
 }
 
 test "only a sideways phone has the smith's words beside the room" {
-  tab = open_on_touch_screen()
+  tab = open_smithy(has_touch_screen: true, has_gpu: false)
   for (width, height) in [(390, 800), (320, 480), (768, 1024), (960, 540), (1024, 768)] {
     tab.resize(width, height)
     room = tab.bounding_box(css("#room"))

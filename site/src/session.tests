@@ -1,19 +1,14 @@
 // These tests do the same things on the page and to a smithy of their own, and compare the figures.
-import test_tabs { BrowserTab, becomes_true, css, role, wait }
+import test_tabs { BrowserTab, css, role, wait }
 import ./rules/blow
 import ./rules/medium { Medium }
 import ./teaching/apprentice { after_visits, spend }
-import ./viewer { cell_hue, cell_pixel, look, open_smithy, room_hue, room_pixel }
+import ./viewer {
+  cell_hue, cell_pixel, destinations, figures, look, make_visits, open_smithy, open_with_new_bar,
+  room_pixel, shows_tongs_raised_at, speech, verdicts, warm_until_the_call,
+}
 
 with test_tabs
-
-// The frames have begun, so each second from now on is a whole number of them.
-fn open_with_new_bar() -> BrowserTab {
-  tab = open_smithy()
-  wait(1s)
-  tab.click("New bar")
-  tab
-}
 
 fn cell_at(column: Int, row: Int) -> Cell { shape.nearest_cell(shape.Site { column, row }) }
 
@@ -21,8 +16,6 @@ fn point_at_cell(tab: BrowserTab, column: Int, row: Int) {
   (left, top) = cell_pixel(tab, column, row)
   tab.point_at(css("#close-up"), left, top)
 }
-
-fn figures(tab: BrowserTab) -> List<Text> { tab.texts(css(".readout dd")) }
 
 fn figures_of(chisel: Steel, cell: Cell) -> List<Text> {
   carbon = chisel.carbon.amounts[cell]
@@ -48,17 +41,11 @@ fn lens_shown(tab: BrowserTab) -> List<Text> {
 
 test "the figures, the chart and the ledger are those of the steel, after just as long" {
   set_time_limit(8m)
-  tab = open_with_new_bar()
-  var model = Smithy()
-  for (stop, seconds) in [(Station.charcoal, 4), (Station.forge, 2), (Station.water, 2)] {
-    tab.click(stop.label)
-    wait(1s * seconds)
-    spend(edit model, seconds, stop)
-  }
-
+  visits = [(Station.charcoal, 4), (Station.forge, 2), (Station.water, 2)]
+  tab = open_with_new_bar(visits: visits)
   tab.click("Pause")
   wait(1s)
-  chisel = model.chisel
+  chisel = after_visits(visits).chisel
   expect figures(tab) == figures_of(chisel, shape.edge)
   for (column, row) in [(9, 5), (12, 50), (2, 30)] {
     point_at_cell(tab, column, row)
@@ -159,14 +146,9 @@ test "the keys take the ring through every row and column, and never off the ste
 
 test "a cell that had too little carbon doesn't read as having enough" {
   set_time_limit(16m)
-  tab = open_with_new_bar()
-  var model = Smithy()
-  for (stop, seconds) in [(Station.charcoal, 12), (Station.water, 3)] {
-    tab.click(stop.label)
-    wait(1s * seconds)
-    spend(edit model, seconds, stop)
-  }
-
+  visits = [(Station.charcoal, 12), (Station.water, 3)]
+  tab = open_with_new_bar(visits: visits)
+  model = after_visits(visits)
   cell = model.chisel.carbon.amounts.find_where(carbon => 3460 <= carbon < 3500)
     else panic("no cell is just short")
   point_at_cell(tab, shape.sites[cell].column, shape.sites[cell].row)
@@ -253,8 +235,7 @@ test "the anvil stops saying that a chisel cuts, once its own heat has spoiled i
   expect tab.texts(css(".verdict.sound")) == ["It cuts iron without a mark."]
   wait(4s)
   expect tab.has_text(css(".speech"), "It's too soft for iron.")
-  expect tab.texts(css(".verdict"))
-    == ["The blow left no mark, but its own heat has spoiled it since."]
+  expect verdicts(tab) == ["The blow left no mark, but its own heat has spoiled it since."]
   expect tab.count(css(".verdict.sound")) == 0
 }
 
@@ -264,7 +245,7 @@ test "a watcher can choose a lens, without taking the tongs" {
   tab.click(role(:tab, "Heat"))
   wait(1s)
   expect lens_shown(tab) == ["Heat"]
-  expect tab.texts(css(".speech")) == ["Here's a new chisel, of soft, mild steel."]
+  expect speech(tab) == ["Here's a new chisel, of soft, mild steel."]
 }
 
 test "the forge waits while the tab is hidden" {
@@ -290,11 +271,7 @@ fn point_low_at(tab: BrowserTab, stop: Station) {
 
 test "a pointer that's held still at the wheel polishes the chisel, and one that passes doesn't" {
   set_time_limit(16m)
-  tab = open_with_new_bar()
-  tab.click("Charcoal")
-  wait(14s)
-  tab.click("Water")
-  wait(6s)
+  tab = open_with_new_bar(visits: [(:charcoal, 14), (:water, 6)])
   point_low_at(tab, :water)
   tab.pointer_down()
   for _ in 0..2 {
@@ -306,22 +283,8 @@ test "a pointer that's held still at the wheel polishes the chisel, and one that
 
   point_low_at(tab, :wheel)
   wait(1.5s)
-  expect tab.texts(css(".speech")) == ["Warm the shank in the flame, until the edge turns straw."]
+  expect speech(tab) == ["Warm the shank in the flame, until the edge turns straw."]
 }
-
-fn open_after_visits(visits: [(Station, Int)]) -> BrowserTab {
-  tab = open_with_new_bar()
-  for (stop, seconds) in visits {
-    tab.click(stop.label)
-    wait(1s * seconds)
-  }
-
-  tab
-}
-
-fn speech(tab: BrowserTab) -> List<Text> { tab.texts(css(".speech")) }
-
-fn destinations(tab: BrowserTab) -> List<Text> { tab.texts(css(`.stations [aria-pressed="true"]`)) }
 
 // Waits as an apprentice would without the button, until no cell is over 150 degrees.
 fn wait_to_cool(edit model: Smithy) {
@@ -340,7 +303,7 @@ fn expect_cooled_like(tab: BrowserTab, chisel: Steel) {
 test "a chisel that's let cool in the oil stays there, and is then to be polished" {
   set_time_limit(16m)
   visits = [(Station.charcoal, 14), (Station.oil, 6)]
-  tab = open_after_visits(visits)
+  tab = open_with_new_bar(visits: visits)
   expect speech(tab) == ["Keep it in the oil, until it's cool right through."]
   tab.click("Let it cool")
   expect destinations(tab) == ["Oil"]
@@ -357,7 +320,7 @@ test "a chisel that's let cool in the oil stays there, and is then to be polishe
 
 test "C lifts a chisel out of the forge, and leaves it and the notebook just as waiting would" {
   set_time_limit(16m)
-  tab = open_after_visits([(:forge, 5)])
+  tab = open_with_new_bar(visits: [(:forge, 5)])
   tab.press("c")
   expect destinations(tab) == []
   expect speech(tab) == ["The blade needs carbon. Pack it in the charcoal."]
@@ -383,7 +346,7 @@ test "C lifts a chisel out of the forge, and leaves it and the notebook just as 
 
 test "a chisel that's on its way to the oil cools down in the oil" {
   set_time_limit(16m)
-  tab = open_after_visits([(:forge, 5)])
+  tab = open_with_new_bar(visits: [(:forge, 5)])
   tab.click("Oil")
   tab.press("c")
   expect destinations(tab) == ["Oil"]
@@ -396,9 +359,8 @@ test "a chisel that's on its way to the oil cools down in the oil" {
 
 test "a tempered chisel that's let cool in the oil keeps its straw edge, and cuts granite" {
   set_time_limit(32m)
-  tab = open_after_visits([(:charcoal, 14), (:water, 6), (:wheel, 3)])
-  tab.click("Flame")
-  expect becomes_true(60s, () => tab.has_text(css(".speech"), "Quench it!"))
+  tab = open_with_new_bar(visits: [(:charcoal, 14), (:water, 6), (:wheel, 3)])
+  warm_until_the_call(tab)
   tab.click("Oil")
   wait(2s)
   expect tab.is_enabled("Let it cool")
@@ -410,7 +372,7 @@ test "a tempered chisel that's let cool in the oil keeps its straw edge, and cut
   expect cell_hue(tab, 8, 62) == :yellow
   tab.click("Anvil")
   wait(3s)
-  expect tab.texts(css(".verdict")) == ["It cuts granite without a mark."]
+  expect verdicts(tab) == ["It cuts granite without a mark."]
 }
 
 test "letting it cool takes the tongs from the smith, and ends a pause" {
@@ -428,12 +390,12 @@ test "letting it cool takes the tongs from the smith, and ends a pause" {
   wait_to_cool(edit model)
   expect_cooled_like(tab, model.chisel)
   look(tab)
-  expect room_hue(tab, 48.0, 18.1) == :orange  // This is the brass pivot of the tongs.
+  expect shows_tongs_raised_at(tab, Station.forge.x)
 }
 
 test "a chisel that's let cool is struck and cut open on the anvil, and whole again off it" {
   set_time_limit(16m)
-  tab = open_after_visits([(:charcoal, 2)])
+  tab = open_with_new_bar(visits: [(:charcoal, 2)])
   tab.click("Anvil")
   if each(false, true) {
     tab.press("c")
@@ -449,19 +411,13 @@ test "a chisel that's let cool is struck and cut open on the anvil, and whole ag
   expect tab.is_disabled("Let it cool")
 }
 
-// The button stays down.
-fn open_held_in_forge() -> BrowserTab {
+test "a key ends a drag, so moving the mouse and letting go doesn't put the chisel back" {
+  set_time_limit(16m)
+  key = each("c", "3", "n")
   tab = open_with_new_bar()
   point_low_at(tab, :forge)
   tab.pointer_down()
   wait(5s)
-  tab
-}
-
-test "a key ends a drag, so moving the mouse and letting go doesn't put the chisel back" {
-  set_time_limit(16m)
-  key = each("c", "3", "n")
-  tab = open_held_in_forge()
   tab.press(key)
   (left, top) = room_pixel(tab, 49.0, 90.0)
   tab.point_at(css("#room"), left, top)
@@ -473,7 +429,7 @@ test "a key ends a drag, so moving the mouse and letting go doesn't put the chis
   if key != "3" {
     look(tab)
     above = if key == "c" { Station.forge } else { Station.charcoal }
-    expect room_hue(tab, F64(above.x), 18.1) == :orange  // This is the brass pivot of the tongs.
+    expect shows_tongs_raised_at(tab, above.x)
   }
 
   point_low_at(tab, :water)
@@ -482,22 +438,11 @@ test "a key ends a drag, so moving the mouse and letting go doesn't put the chis
   expect destinations(tab) == ["Water"]
 }
 
-// The chisel is left in the water, on a touch screen.
-fn open_with_finished_chisel() -> BrowserTab {
-  tab = open_smithy(has_touch_screen: true)
-  tab.resize(1024, 768)
-  wait(1s)
-  tab.click("New bar")
-  for (label, time) in [("Charcoal", 14s), ("Water", 6s), ("Wheel", 3s)] {
-    tab.click(label)
-    wait(time)
-  }
-
-  tab.click("Flame")
-  expect becomes_true(60s, () => tab.has_text(css(".speech"), "Quench it!"))
-  tab.click("Water")
-  wait(5s)
-  tab
+// This leaves a sound chisel with a straw edge in the water.
+fn finish_chisel(tab: BrowserTab) {
+  make_visits(tab, [(:charcoal, 14), (:water, 6), (:wheel, 3)])
+  warm_until_the_call(tab)
+  make_visits(tab, [(:water, 5)])
 }
 
 fn touch(tab: BrowserTab, x: F32, y: F64, finger: Int = 1) {
@@ -512,7 +457,9 @@ fn slide(tab: BrowserTab, x: F32, y: F64) {
 
 test "a second finger that brushes the forge leaves the chisel to the first" {
   set_time_limit(32m)
-  tab = open_with_finished_chisel()
+  tab = open_with_new_bar(has_touch_screen: true)
+  tab.resize(1024, 768)
+  finish_chisel(tab)
   touch(tab, Station.water.x, 80.0)
   touch(tab, Station.forge.x, 80.0, finger: 2)
   wait(250ms)
@@ -524,7 +471,7 @@ test "a second finger that brushes the forge leaves the chisel to the first" {
   wait(1s)
   look(tab)
   expect destinations(tab) == []
-  expect room_hue(tab, 102.0, 18.1) == :orange  // This is the brass pivot of the tongs.
+  expect shows_tongs_raised_at(tab, Station.water.x)
 }
 
 // The colors of the blade, from the edge up.
@@ -535,7 +482,9 @@ fn bands(tab: BrowserTab) -> List<viewer.Hue> {
 
 test "a second finger on the wall doesn't drop a passing chisel on the wheel" {
   set_time_limit(32m)
-  tab = open_with_finished_chisel()
+  tab = open_with_new_bar(has_touch_screen: true)
+  tab.resize(1024, 768)
+  finish_chisel(tab)
   touch(tab, Station.water.x, 80.0)
   for step in 1..=6 {
     slide(tab, Station.water.x + (Station.anvil.x - Station.water.x) * F32(step) / 6, 80.0)
@@ -547,7 +496,7 @@ test "a second finger on the wall doesn't drop a passing chisel on the wheel" {
 
   tab.finger_up()
   wait(3s)
-  expect tab.texts(css(".verdict")) == ["It cuts granite without a mark."]
+  expect verdicts(tab) == ["It cuts granite without a mark."]
   tab.click("Lift out")
   wait(2s)
   colors = bands(tab)
@@ -567,11 +516,9 @@ test "the smith says to lower a chisel that S has put halfway into the charcoal"
   expect speech(tab) == ["That's enough carbon, and enough heat. Plunge it in oil or water."]
 }
 
-fn verdicts(tab: BrowserTab) -> List<Text> { tab.texts(css(".verdict")) }
-
 test "a chisel that's let cool on the anvil is judged cool, even if the hammer had landed" {
   set_time_limit(16m)
-  tab = open_after_visits([(:charcoal, 14)])
+  tab = open_with_new_bar(visits: [(:charcoal, 14)])
   tab.click("Anvil")
   if each(false, true) {
     wait(3s)
@@ -593,7 +540,7 @@ test "a chisel that's let cool on the anvil is judged cool, even if the hammer h
 test "a chisel that tempers itself while it's let cool on the anvil is passed, and praised" {
   set_time_limit(16m)
   visits = [(Station.charcoal, 14), (Station.oil, 4)]
-  tab = open_after_visits(visits)
+  tab = open_with_new_bar(visits: visits)
   tab.click("Anvil")
   tab.press("c")
   expect verdicts(tab) == ["It cuts granite without a mark."]

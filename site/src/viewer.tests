@@ -1,18 +1,69 @@
 // Steps and questions for the tests that open the page.
 import shading { Rgb }
-import test_tabs { BrowserTab, css, open_blank_tab, wait }
+import test_tabs { BrowserTab, becomes_true, css, open_blank_tab, wait }
+import ./shop/station { Station }
 
-// Software draws slowly, so the tab gets few frames, and draws only when a test looks.
-pub fn open_smithy(has_touch_screen: Bool = false) -> BrowserTab {
+// Without a GPU, no time passes in the smithy. With one, software draws slowly, so the tab gets few
+// frames, and draws only when a test looks.
+pub fn open_smithy(
+  width: Int = 1000,
+  height: Int = 700,
+  has_touch_screen: Bool = false,
+  has_gpu: Bool = true,
+) -> BrowserTab {
   tab = open_blank_tab()
   if has_touch_screen { tab.add_touch_screen() }
-  tab.add_gpu()
-  tab.resize(1000, 700)
-  tab.set_frame_rate(4)
+  tab.resize(width, height)
+  if has_gpu {
+    tab.add_gpu()
+    tab.set_frame_rate(4)
+  }
+
   tab.visit("/")
-  tab.set_gpu_drawing(false)
+  if has_gpu { tab.set_gpu_drawing(false) }
   tab
 }
+
+// A new bar for granite, after this many seconds at each of these stations.
+pub fn open_with_new_bar(
+  visits: [(Station, Int)] = [],
+  has_touch_screen: Bool = false,
+) -> BrowserTab {
+  tab = open_smithy(has_touch_screen: has_touch_screen)
+
+  // Once the frames have begun, each second is a whole number of them.
+  wait(1s)
+  tab.click("New bar")
+  make_visits(tab, visits)
+  tab
+}
+
+pub fn make_visits(tab: BrowserTab, visits: [(Station, Int)]) {
+  for (stop, seconds) in visits {
+    tab.click(stop.label)
+    wait(1s * seconds)
+  }
+}
+
+pub fn warm_until_the_call(tab: BrowserTab) {
+  tab.click("Flame")
+  expect becomes_true(60s, () => tab.has_text(css(".speech"), "Quench it!"))
+}
+
+pub fn speech(tab: BrowserTab) -> List<Text> { tab.texts(css(".speech")) }
+
+pub fn verdicts(tab: BrowserTab) -> List<Text> { tab.texts(css(".verdict")) }
+
+// The ringed cell's heat, carbon and hardness.
+pub fn figures(tab: BrowserTab) -> List<Text> { tab.texts(css(".readout dd")) }
+
+// The labels of the buttons that are pressed in, among those of one group.
+pub fn pressed(tab: BrowserTab, group: Str) -> List<Text> {
+  tab.texts(css(`[aria-label="` + group + `"] [aria-pressed="true"]`))
+}
+
+// The station that the chisel is being lowered into, if any.
+pub fn destinations(tab: BrowserTab) -> List<Text> { pressed(tab, "Carry the chisel to") }
 
 pub fn look(tab: BrowserTab) {
   tab.set_gpu_drawing(true)
@@ -68,6 +119,11 @@ pub fn room_hue(tab: BrowserTab, x: F64, y: F64) -> Hue {
   hue_at(tab, "#room", left, top)
 }
 
+// This looks for the tongs' brass pivot, where it is when they hold the chisel lifted out.
+pub fn shows_tongs_raised_at(tab: BrowserTab, x: F32) -> Bool {
+  room_hue(tab, F64(x), 18.1) == :orange
+}
+
 // The hue of the close-up, at the middle of the cell in this column and row.
 pub fn cell_hue(tab: BrowserTab, column: Int, row: Int) -> Hue {
   (left, top) = cell_pixel(tab, column, row)
@@ -81,7 +137,8 @@ pub fn cell_pixel(tab: BrowserTab, column: Int, row: Int) -> (F64, F64) {
   (bounds.width / 2.0 + (F64(column) - 8.5) * scale, (F64(row) + 8.5) * scale)
 }
 
-pub fn drag_to(tab: BrowserTab, x: F64, y: F64) {
+// A whole drag with the mouse, which is let go at this place in the room.
+pub fn drag_and_drop(tab: BrowserTab, x: F64, y: F64) {
   (left, top) = room_pixel(tab, x, y)
   tab.point_at(css("#room"), 60.0, 200.0)
   tab.pointer_down()

@@ -1,7 +1,7 @@
 import test_tabs { BrowserTab, css, role, wait }
 import ../rules/treatments { cracked_cells }
 import ../teaching/apprentice { after_visits }
-import ../viewer { Hue, cell_pixel, hue_at, look, open_smithy, room_pixel }
+import ../viewer { Hue, cell_pixel, hue_at, look, open_smithy, room_pixel, speech, verdicts }
 
 fn overheated(seconds: Int) -> Steel {
   after_visits([(:charcoal, 14), (:forge, seconds), (:water, 6)]).chisel
@@ -76,10 +76,9 @@ test "a crack shows on black scale and bright steel, in the room and through eve
 
   tab.click("Anvil")
   wait(3s)
-  expect tab.texts(css(".verdict")) == ["On granite, it would snap: 144 cells are cracked."]
+  expect verdicts(tab) == ["On granite, it would snap: 144 cells are cracked."]
   expect tab.count(css(".verdict.sound")) == 0
-  expect tab.texts(css(".speech"))
-    == ["It cracked in the water, because it was overheated. Take a new bar."]
+  expect speech(tab) == ["It cracked in the water, because it was overheated. Take a new bar."]
 
   tab.click("New bar")
   look(tab)

@@ -1,40 +1,34 @@
 // Without a GPU no time passes in the smithy, so these tests see just what each control asks for.
 import test_tabs { BrowserTab, css, open_tab }
+import ../viewer { destinations, pressed, speech }
 
 with test_tabs
-
-// The labels of the buttons that are pressed in, among those of one group.
-fn pressed(tab: BrowserTab, group: Str) -> List<Text> {
-  tab.texts(css(`[aria-label="` + group + `"] [aria-pressed="true"]`))
-}
-
-fn stations(tab: BrowserTab) -> List<Text> { pressed(tab, "Carry the chisel to") }
 
 fn is_paused(tab: BrowserTab) -> Bool { tab.attribute("Pause", "aria-pressed") == "true" }
 
 test "each station has its own button and its own key" {
   tab = open_tab("/")
-  expect stations(tab) == []
+  expect destinations(tab) == []
   for k, label in ["Charcoal", "Forge", "Oil", "Water", "Flame", "Wheel", "Anvil"] {
     tab.click(label)
-    expect stations(tab) == [label]
+    expect destinations(tab) == [label]
     tab.click("Lift out")
-    expect stations(tab) == []
+    expect destinations(tab) == []
     tab.press("{k + 1}")
-    expect stations(tab) == [label]
+    expect destinations(tab) == [label]
     tab.press("l")
-    expect stations(tab) == []
+    expect destinations(tab) == []
   }
 }
 
 test "S lowers the chisel a little, and W raises it as much" {
   tab = open_tab("/")
   tab.press("s")
-  expect stations(tab) == []
+  expect destinations(tab) == []
   tab.press("s")
-  expect stations(tab) == ["Charcoal"]
+  expect destinations(tab) == ["Charcoal"]
   tab.press("w")
-  expect stations(tab) == []
+  expect destinations(tab) == []
 }
 
 test "the button and the key both pause and go on, and leave the smith the tongs" {
@@ -55,7 +49,7 @@ test "any order takes the tongs from the smith, and ends a pause" {
     expect pressed(tab, "Lessons") == ["No temper"] and is_paused(tab)
     if order.size == 1 { tab.press(order) } else { tab.click(order) }
     expect pressed(tab, "Lessons") == [] and not is_paused(tab)
-    expect tab.texts(css(".speech")) == ["The blade needs carbon. Pack it in the charcoal."]
+    expect speech(tab) == ["The blade needs carbon. Pack it in the charcoal."]
   }
 }
 

@@ -1,22 +1,12 @@
-import test_tabs { BrowserTab, css, open_blank_tab }
+import test_tabs { BrowserTab, css }
 import ../shop/station { Station }
 import ../teaching/lessons { Lesson }
-import ../viewer { room_pixel }
+import ../viewer { destinations, open_smithy, room_pixel }
 
 with test_tabs
 
-fn open_room() -> BrowserTab {
-  tab = open_blank_tab()
-  tab.add_touch_screen()
-  tab.resize(1000, 700)
-  tab.visit("/")
-  tab
-}
-
-fn destinations(tab: BrowserTab) -> List<Text> { tab.texts(css(`.stations [aria-pressed="true"]`)) }
-
 test "each station's button is below the place where a drag lowers the chisel into it" {
-  tab = open_room()
+  tab = open_smithy(has_touch_screen: true, has_gpu: false)
   room = tab.bounding_box(css("#room"))
   for label in ["Charcoal", "Forge", "Oil", "Water", "Flame", "Wheel", "Anvil"] {
     button = tab.bounding_box(label)
@@ -28,7 +18,7 @@ test "each station's button is below the place where a drag lowers the chisel in
 }
 
 test "the chisel follows the pointer only while it's held down" {
-  tab = open_room()
+  tab = open_smithy(has_touch_screen: true, has_gpu: false)
   (oil, water, wheel) =
     (room_pixel(tab, 77.0, 70.0), room_pixel(tab, 102.0, 70.0), room_pixel(tab, 159.0, 70.0))
   tab.point_at(css("#room"), oil.0, oil.1)
@@ -50,7 +40,7 @@ test "the chisel follows the pointer only while it's held down" {
 }
 
 test "a drag lowers the chisel to the wheel when it's let go there, and not when it's canceled" {
-  tab = open_room()
+  tab = open_smithy(has_touch_screen: true, has_gpu: false)
   wheel = room_pixel(tab, 159.0, 70.0)
   tab.finger_down(css("#room"), wheel.0, wheel.1)
   tab.cancel_touch()
@@ -75,7 +65,7 @@ fn give(tab: BrowserTab, order: Str) {
 
 test "whatever moves the tongs, takes a new bar or starts a lesson ends a drag" {
   set_time_limit(8m)
-  tab = open_room()
+  tab = open_smithy(has_touch_screen: true, has_gpu: false)
   keys: List<Text> = ["1", "2", "3", "4", "5", "6", "7", "l", "w", "s", "n"]
   buttons: List<Text> = Station.all.map(stop => stop.label) + ["Lift out", "New bar"]
   for order in keys + buttons + Lesson.all.map(lesson => lesson.title) {
@@ -93,7 +83,7 @@ test "whatever moves the tongs, takes a new bar or starts a lesson ends a drag" 
 }
 
 test "a drag goes on after any other order, and after a C that does nothing" {
-  tab = open_room()
+  tab = open_smithy(has_touch_screen: true, has_gpu: false)
   point_low_at(tab, :forge)
   tab.pointer_down()
   for k, order in ["c", "p", "Oak", "Heat"] {
@@ -136,7 +126,7 @@ test "however many pointers are down, a drag is worked only by the one that bega
   gestures: [Gesture; 16],
 ) {
   set_time_limit(32m)
-  tab = open_room()
+  tab = open_smithy(has_touch_screen: true, has_gpu: false)
   var down = List<Pointer>(), drag: (Pointer, Station)? = none, chosen: Station? = none
   for gesture in gestures {
     match gesture {
@@ -178,7 +168,7 @@ test "however many pointers are down, a drag is worked only by the one that bega
 test "a drag ends when it's let go outside the room, or behind the list of keys" {
   set_time_limit(8m)
   pointer = each(Pointer.mouse, Pointer.thumb)
-  tab = open_room()
+  tab = open_smithy(has_touch_screen: true, has_gpu: false)
   put_down(tab, pointer, :forge)
   put_down(tab, :forefinger, :oil)
   let_go(tab, :forefinger)
