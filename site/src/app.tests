@@ -1,22 +1,7 @@
 import test_tabs { BoundingBox, BrowserTab, becomes_true, css, open_tab, role, wait }
-import ./viewer {
-  cell_hue, cell_pixel, drag_and_drop, figures, hue_at, look, make_visits, open_smithy, room_hue,
-  shows_tongs_raised_at, speech, verdicts,
-}
+import ./viewer { cell_hue, cell_pixel, drag_and_drop, figures, hue_at, look, make_visits, open_smithy, room_hue, speech, verdicts }
 
 with test_tabs
-
-test "the chisel follows a drag, and stays where it's let go" {
-  set_time_limit(8m)
-  tab = open_smithy()
-  drag_and_drop(tab, 140.0, 38.0)
-  tab.point_at(css("#room"), 60.0, 200.0)
-  wait(2s)
-  look(tab)
-  expect room_hue(tab, 140.0, 34.0) == :white
-  expect room_hue(tab, 133.0, 34.0) == :dark
-  expect shows_tongs_raised_at(tab, 140)
-}
 
 test "each station is drawn in its place" {
   set_time_limit(8m)

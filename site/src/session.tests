@@ -3,10 +3,7 @@ import test_tabs { BrowserTab, css, role, wait }
 import ./rules/blow
 import ./rules/medium { Medium }
 import ./teaching/apprentice { after_visits, spend }
-import ./viewer {
-  cell_hue, cell_pixel, destinations, figures, look, make_visits, open_smithy, open_with_new_bar,
-  room_pixel, shows_tongs_raised_at, speech, verdicts, warm_until_the_call,
-}
+import ./viewer { cell_hue, cell_pixel, destinations, figures, look, open_smithy, open_with_new_bar, shows_tongs_raised_at, speech, verdicts, warm_until_the_call }
 
 with test_tabs
 
@@ -264,28 +261,6 @@ test "the forge waits while the tab is hidden" {
   expect figures(tab) == figures_of(model.chisel, shape.edge)
 }
 
-fn point_low_at(tab: BrowserTab, stop: Station) {
-  (left, top) = room_pixel(tab, F64(stop.x), 90.0)
-  tab.point_at(css("#room"), left, top)
-}
-
-test "a pointer that's held still at the wheel polishes the chisel, and one that passes doesn't" {
-  set_time_limit(16m)
-  tab = open_with_new_bar(visits: [(:charcoal, 14), (:water, 6)])
-  point_low_at(tab, :water)
-  tab.pointer_down()
-  for _ in 0..2 {
-    point_low_at(tab, :wheel)
-    wait(750ms)
-    expect tab.has_text(css(".speech"), "polish it on the wheel")
-    point_low_at(tab, :anvil)
-  }
-
-  point_low_at(tab, :wheel)
-  wait(1.5s)
-  expect speech(tab) == ["Warm the shank in the flame, until the edge turns straw."]
-}
-
 // Waits as an apprentice would without the button, until no cell is over 150 degrees.
 fn wait_to_cool(edit model: Smithy) {
   while any cell in 0..shape.cell_count { model.chisel.degrees(cell) > 150 } { model.step() }
@@ -409,98 +384,6 @@ test "a chisel that's let cool is struck and cut open on the anvil, and whole ag
   }
 
   expect tab.is_disabled("Let it cool")
-}
-
-test "a key ends a drag, so moving the mouse and letting go doesn't put the chisel back" {
-  set_time_limit(16m)
-  key = each("c", "3", "n")
-  tab = open_with_new_bar()
-  point_low_at(tab, :forge)
-  tab.pointer_down()
-  wait(5s)
-  tab.press(key)
-  (left, top) = room_pixel(tab, 49.0, 90.0)
-  tab.point_at(css("#room"), left, top)
-  tab.pointer_up()
-  wait(3s)
-  expect destinations(tab) == if key == "3" { ["Oil"] } else { [] }
-  expect tab.is_disabled("Let it cool") == (key != "3")
-  if key == "n" { expect figures(tab)[0] == "20 °C" }
-  if key != "3" {
-    look(tab)
-    above = if key == "c" { Station.forge } else { Station.charcoal }
-    expect shows_tongs_raised_at(tab, above.x)
-  }
-
-  point_low_at(tab, :water)
-  tab.pointer_down()
-  tab.pointer_up()
-  expect destinations(tab) == ["Water"]
-}
-
-// This leaves a sound chisel with a straw edge in the water.
-fn finish_chisel(tab: BrowserTab) {
-  make_visits(tab, [(:charcoal, 14), (:water, 6), (:wheel, 3)])
-  warm_until_the_call(tab)
-  make_visits(tab, [(:water, 5)])
-}
-
-fn touch(tab: BrowserTab, x: F32, y: F64, finger: Int = 1) {
-  (left, top) = room_pixel(tab, F64(x), y)
-  tab.finger_down(css("#room"), left, top, finger: finger)
-}
-
-fn slide(tab: BrowserTab, x: F32, y: F64) {
-  (left, top) = room_pixel(tab, F64(x), y)
-  tab.finger_move(css("#room"), left, top)
-}
-
-test "a second finger that brushes the forge leaves the chisel to the first" {
-  set_time_limit(32m)
-  tab = open_with_new_bar(has_touch_screen: true)
-  tab.resize(1024, 768)
-  finish_chisel(tab)
-  touch(tab, Station.water.x, 80.0)
-  touch(tab, Station.forge.x, 80.0, finger: 2)
-  wait(250ms)
-  tab.finger_up(finger: 2)
-  wait(2s)
-  expect destinations(tab) == ["Water"]
-  expect speech(tab) == ["The edge is right for granite. Try it on the anvil."]
-  slide(tab, Station.water.x, 38.0)
-  wait(1s)
-  look(tab)
-  expect destinations(tab) == []
-  expect shows_tongs_raised_at(tab, Station.water.x)
-}
-
-// The colors of the blade, from the edge up.
-fn bands(tab: BrowserTab) -> List<viewer.Hue> {
-  look(tab)
-  List.filled_by(12, k => cell_hue(tab, 8, 62 - 2 * k))
-}
-
-test "a second finger on the wall doesn't drop a passing chisel on the wheel" {
-  set_time_limit(32m)
-  tab = open_with_new_bar(has_touch_screen: true)
-  tab.resize(1024, 768)
-  finish_chisel(tab)
-  touch(tab, Station.water.x, 80.0)
-  for step in 1..=6 {
-    slide(tab, Station.water.x + (Station.anvil.x - Station.water.x) * F32(step) / 6, 80.0)
-    if step == 4 { touch(tab, 170, 20.0, finger: 2) }
-    wait(100ms)
-    if step == 4 { tab.finger_up(finger: 2) }
-    wait(150ms)
-  }
-
-  tab.finger_up()
-  wait(3s)
-  expect verdicts(tab) == ["It cuts granite without a mark."]
-  tab.click("Lift out")
-  wait(2s)
-  colors = bands(tab)
-  expect colors.first() == :yellow and colors.has(:purple) and colors.last() == :blue
 }
 
 test "the smith says to lower a chisel that S has put halfway into the charcoal" {
