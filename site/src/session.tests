@@ -1,40 +1,12 @@
-// These tests do the same things on the page and to a smithy of their own, and compare the figures.
-import test_tabs { BrowserTab, css, role, wait }
-import ./rules/blow
+// That the ringed cell's figures, the chart and the ledger follow the steel. Most of these tests do
+// the same things on the page and to a smithy of their own, and compare the two.
+import test_tabs { css, role, wait }
+import ./readings { balance_of, cell_at, charted, figures_of, point_at_cell }
 import ./rules/medium { Medium }
 import ./teaching/apprentice { after_visits, spend }
-import ./viewer { cell_hue, cell_pixel, destinations, figures, look, open_smithy, open_with_new_bar, shows_tongs_raised_at, speech, verdicts, warm_until_the_call }
+import ./viewer { figures, lens_shown, open_smithy, open_with_new_bar }
 
 with test_tabs
-
-fn cell_at(column: Int, row: Int) -> Cell { shape.nearest_cell(shape.Site { column, row }) }
-
-fn point_at_cell(tab: BrowserTab, column: Int, row: Int) {
-  (left, top) = cell_pixel(tab, column, row)
-  tab.point_at(css("#close-up"), left, top)
-}
-
-fn figures_of(chisel: Steel, cell: Cell) -> List<Text> {
-  carbon = chisel.carbon.amounts[cell]
-  [
-    "{chisel.degrees(cell)} °C",
-    "{carbon / 10_000}.{(carbon % 10_000 / 100).zero_pad(2)}%",
-    "{blow.hardness_at(chisel, cell)} HV",
-  ]
-}
-
-// The temperatures on one line of the chart, which runs from 1,100 degrees at the top down to 0.
-fn charted(tab: BrowserTab, line: Str) -> List<F64> {
-  points = tab.attribute(css("polyline.{line}"), "points") else panic("there's no line")
-  points.words().list().map(point => {
-    depth = point.cut(',').1?.to_float() else panic("{point} isn't a point")
-    1100.0 - depth * 11.0
-  })
-}
-
-fn lens_shown(tab: BrowserTab) -> List<Text> {
-  tab.texts(css(`.inspector [role="tab"][aria-selected="true"]`))
-}
 
 test "the figures, the chart and the ledger are those of the steel, after just as long" {
   set_time_limit(8m)
@@ -153,11 +125,6 @@ test "a cell that had too little carbon doesn't read as having enough" {
   expect figures(tab)[1] == "0.34%"
 }
 
-fn balance_of(chisel: Steel) -> List<Text> {
-  (heat, carbon) = (chisel.heat.total().with_commas(), chisel.carbon.total().with_commas())
-  ["The chisel holds {heat} units of heat and {carbon} of carbon."]
-}
-
 test "a paused ledger is that of the chisel as it stands, even just after a new bar" {
   set_time_limit(8m)
   tab = open_with_new_bar()
@@ -189,62 +156,6 @@ test "the smith's next lesson starts the chart afresh" {
   expect charted(tab, "core").all(degrees => degrees.round() == 20.0)
 }
 
-test "the chisel is cut open from the blow until it's lifted" {
-  set_time_limit(8m)
-  tab = open_with_new_bar()
-  tab.click("Anvil")
-  wait(2s)
-  expect lens_shown(tab) == ["Surface"] and tab.count(css(".verdict")) == 0
-  wait(1s)
-  expect lens_shown(tab) == ["Cut open"] and tab.count(css(".verdict")) == 1
-  tab.click("Lift out")
-  wait(250ms)
-  expect lens_shown(tab) == ["Surface"] and tab.count(css(".verdict")) == 0
-}
-
-test "a chisel that's lifted before its second blow isn't left cut open" {
-  set_time_limit(8m)
-  tab = open_with_new_bar()
-  tab.click("Anvil")
-  wait(3s)
-  tab.click("Oak")
-  wait(500ms)
-  expect lens_shown(tab) == ["Cut open"]
-  tab.click("Charcoal")
-  wait(500ms)
-  expect lens_shown(tab) == ["Surface"]
-}
-
-test "the anvil stops saying that a chisel cuts, once its own heat has spoiled it" {
-  set_time_limit(16m)
-  tab = open_with_new_bar()
-  tab.click("Charcoal")
-  wait(13s)
-  tab.click("Water")
-  for _ in 0..5 { tab.press("w") }
-  wait(5s)
-  tab.click("Anvil")
-
-  // The shank is still hot. Choosing iron gets another blow, as the edge runs through its temper.
-  wait(7.75s)
-  tab.click("Iron")
-  wait(1.5s)
-  expect tab.texts(css(".verdict.sound")) == ["It cuts iron without a mark."]
-  wait(4s)
-  expect tab.has_text(css(".speech"), "It's too soft for iron.")
-  expect verdicts(tab) == ["The blow left no mark, but its own heat has spoiled it since."]
-  expect tab.count(css(".verdict.sound")) == 0
-}
-
-test "a watcher can choose a lens, without taking the tongs" {
-  set_time_limit(8m)
-  tab = open_smithy()
-  tab.click(role(:tab, "Heat"))
-  wait(1s)
-  expect lens_shown(tab) == ["Heat"]
-  expect speech(tab) == ["Here's a new chisel, of soft, mild steel."]
-}
-
 test "the forge waits while the tab is hidden" {
   set_time_limit(8m)
   tab = open_with_new_bar()
@@ -259,177 +170,4 @@ test "the forge waits while the tab is hidden" {
   model.carry_to(:forge)
   for _ in 0..30 { model.step() }
   expect figures(tab) == figures_of(model.chisel, shape.edge)
-}
-
-// Waits as an apprentice would without the button, until no cell is over 150 degrees.
-fn wait_to_cool(edit model: Smithy) {
-  while any cell in 0..shape.cell_count { model.chisel.degrees(cell) > 150 } { model.step() }
-}
-
-// The figures that are compared are those of the core, the flank and the edge.
-fn expect_cooled_like(tab: BrowserTab, chisel: Steel) {
-  expect tab.is_disabled("Let it cool")
-  for (column, row) in [(9, 21), (0, 21), (9, 63)] {
-    point_at_cell(tab, column, row)
-    expect figures(tab) == figures_of(chisel, cell_at(column, row))
-  }
-}
-
-test "a chisel that's let cool in the oil stays there, and is then to be polished" {
-  set_time_limit(16m)
-  visits = [(Station.charcoal, 14), (Station.oil, 6)]
-  tab = open_with_new_bar(visits: visits)
-  expect speech(tab) == ["Keep it in the oil, until it's cool right through."]
-  tab.click("Let it cool")
-  expect destinations(tab) == ["Oil"]
-  expect speech(tab)
-    == ["The edge is hard, but brittle. Now polish it on the wheel, so that the colors show."]
-  var model = after_visits(visits)
-  wait_to_cool(edit model)
-  expect_cooled_like(tab, model.chisel)
-
-  // The button had the focus as it was disabled, and the keys still work.
-  tab.press("6")
-  expect destinations(tab) == ["Wheel"]
-}
-
-test "C lifts a chisel out of the forge, and leaves it and the notebook just as waiting would" {
-  set_time_limit(16m)
-  tab = open_with_new_bar(visits: [(:forge, 5)])
-  tab.press("c")
-  expect destinations(tab) == []
-  expect speech(tab) == ["The blade needs carbon. Pack it in the charcoal."]
-  var model = after_visits([(:forge, 5)])
-  model.lift()
-  wait_to_cool(edit model)
-  expect_cooled_like(tab, model.chisel)
-
-  // The chart's minute is the last of the wait, in which the core fell smoothly to 150 degrees.
-  curve = charted(tab, "core")
-  expect curve.size == 300 and curve[0] > 300.0 and (curve[299] - 150.0).abs() < 2.0
-  for k in 1..curve.size { expect 0.0 <= curve[k - 1] - curve[k] < 3.0 }
-  tab.click("Pause")
-  tab.click(role(:tab, "Ledger"))
-  expect tab.texts(css(".balance")) == balance_of(model.chisel)
-
-  tab.click("Charcoal")
-  wait(3s)
-  spend(edit model, 3, :charcoal)
-  expect tab.is_enabled("Let it cool")
-  expect figures(tab) == figures_of(model.chisel, shape.edge)
-}
-
-test "a chisel that's on its way to the oil cools down in the oil" {
-  set_time_limit(16m)
-  tab = open_with_new_bar(visits: [(:forge, 5)])
-  tab.click("Oil")
-  tab.press("c")
-  expect destinations(tab) == ["Oil"]
-  var model = after_visits([(:forge, 5)])
-  model.carry_to(:oil)
-  wait_to_cool(edit model)
-  expect model.surroundings().all(medium => medium == :oil)
-  expect_cooled_like(tab, model.chisel)
-}
-
-test "a tempered chisel that's let cool in the oil keeps its straw edge, and cuts granite" {
-  set_time_limit(32m)
-  tab = open_with_new_bar(visits: [(:charcoal, 14), (:water, 6), (:wheel, 3)])
-  warm_until_the_call(tab)
-  tab.click("Oil")
-  wait(2s)
-  expect tab.is_enabled("Let it cool")
-  tab.press("c")
-  expect speech(tab) == ["The edge is right for granite. Try it on the anvil."]
-  tab.click("Lift out")
-  wait(1s)
-  look(tab)
-  expect cell_hue(tab, 8, 62) == :yellow
-  tab.click("Anvil")
-  wait(3s)
-  expect verdicts(tab) == ["It cuts granite without a mark."]
-}
-
-test "letting it cool takes the tongs from the smith, and ends a pause" {
-  set_time_limit(16m)
-  tab = open_with_new_bar()
-  tab.click("No charcoal")
-  wait(5s)
-  tab.click("Pause")
-  tab.click("Let it cool")
-  expect tab.attribute("Pause", "aria-pressed") == "false"
-  expect tab.has_text(css(".guide"), "You have the tongs.")
-  expect destinations(tab) == []
-  var model = after_visits([(:forge, 5)])
-  model.lift()
-  wait_to_cool(edit model)
-  expect_cooled_like(tab, model.chisel)
-  look(tab)
-  expect shows_tongs_raised_at(tab, Station.forge.x)
-}
-
-test "a chisel that's let cool is struck and cut open on the anvil, and whole again off it" {
-  set_time_limit(16m)
-  tab = open_with_new_bar(visits: [(:charcoal, 2)])
-  tab.click("Anvil")
-  if each(false, true) {
-    tab.press("c")
-    expect lens_shown(tab) == ["Cut open"] and tab.count(css(".verdict")) == 1
-  } else {
-    wait(3s)
-    expect lens_shown(tab) == ["Cut open"]
-    tab.click("Water")
-    tab.press("c")
-    expect lens_shown(tab) == ["Surface"] and tab.count(css(".verdict")) == 0
-  }
-
-  expect tab.is_disabled("Let it cool")
-}
-
-test "the smith says to lower a chisel that S has put halfway into the charcoal" {
-  set_time_limit(16m)
-  tab = open_with_new_bar()
-  for _ in 0..6 { tab.press("s") }
-  wait(20s)
-  expect destinations(tab) == ["Charcoal"]
-  expect speech(tab) == ["Lower it all the way, so that it heats right through."]
-  tab.click("Charcoal")
-  expect speech(tab) == ["The edge is hot, but the core needs longer in the charcoal."]
-  wait(4s)
-  expect speech(tab) == ["That's enough carbon, and enough heat. Plunge it in oil or water."]
-}
-
-test "a chisel that's let cool on the anvil is judged cool, even if the hammer had landed" {
-  set_time_limit(16m)
-  tab = open_with_new_bar(visits: [(:charcoal, 14)])
-  tab.click("Anvil")
-  if each(false, true) {
-    wait(3s)
-    expect verdicts(tab) == ["On granite, 936 cells would dent (yellow)."]
-  }
-
-  tab.press("c")
-  for _ in 0..=8 {
-    expect verdicts(tab) == ["On granite, 36 cells would dent (yellow)."]
-    expect speech(tab)
-      == ["The blade dented. It cooled too slowly. Heat it in the forge, and then quench it."]
-    wait(250ms)
-  }
-
-  look(tab)
-  expect (cell_hue(tab, 9, 20), cell_hue(tab, 9, 60)) == (:gray, :yellow)
-}
-
-test "a chisel that tempers itself while it's let cool on the anvil is passed, and praised" {
-  set_time_limit(16m)
-  visits = [(Station.charcoal, 14), (Station.oil, 4)]
-  tab = open_with_new_bar(visits: visits)
-  tab.click("Anvil")
-  tab.press("c")
-  expect verdicts(tab) == ["It cuts granite without a mark."]
-  expect speech(tab) == ["The edge held. Test it on something else, or take a new bar."]
-  var model = after_visits(visits)
-  model.carry_to(:anvil)
-  wait_to_cool(edit model)
-  expect_cooled_like(tab, model.chisel)
 }

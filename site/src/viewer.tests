@@ -57,6 +57,10 @@ pub fn verdicts(tab: BrowserTab) -> List<Text> { tab.texts(css(".verdict")) }
 // The ringed cell's heat, carbon and hardness.
 pub fn figures(tab: BrowserTab) -> List<Text> { tab.texts(css(".readout dd")) }
 
+pub fn lens_shown(tab: BrowserTab) -> List<Text> {
+  tab.texts(css(`.inspector [role="tab"][aria-selected="true"]`))
+}
+
 // The labels of the buttons that are pressed in, among those of one group.
 pub fn pressed(tab: BrowserTab, group: Str) -> List<Text> {
   tab.texts(css(`[aria-label="` + group + `"] [aria-pressed="true"]`))
