@@ -3,9 +3,9 @@ import test_tabs { BrowserTab, css, role, wait }
 import ./readings { balance_of, cell_at, charted, figures_of, point_at_cell }
 import ./rules/shape
 import ./rules/steel { Steel }
+import ./shop/handling { after_visits, spend }
 import ./shop/smithy { Smithy }
 import ./shop/station { Station }
-import ./teaching/apprentice { after_visits, spend }
 import ./viewer {
   cell_hue, destinations, figures, lens_shown, look, open_with_new_bar, shows_tongs_raised_at,
   speech, verdicts, warm_until_the_call,

@@ -3,7 +3,7 @@
 import test_tabs { css, role, wait }
 import ./readings { balance_of, cell_at, charted, figures_of, point_at_cell }
 import ./rules/medium { Medium }
-import ./teaching/apprentice { after_visits, spend }
+import ./shop/handling { after_visits, spend, wait_steps }
 import ./viewer { figures, lens_shown, open_smithy, open_with_new_bar }
 
 with test_tabs
@@ -133,7 +133,7 @@ test "a paused ledger is that of the chisel as it stands, even just after a new 
   wait(1.75s)
   var model = Smithy()
   model.carry_to(:forge)
-  for _ in 0..105 { model.step() }
+  wait_steps(edit model, 105)
   if each(false, true) {
     tab.click("New bar")
     model = Smithy()
@@ -168,6 +168,6 @@ test "the forge waits while the tab is hidden" {
   // There have been two frames since, and no frame makes up for more than a quarter of a second.
   var model = Smithy()
   model.carry_to(:forge)
-  for _ in 0..30 { model.step() }
+  wait_steps(edit model, 30)
   expect figures(tab) == figures_of(model.chisel, shape.edge)
 }

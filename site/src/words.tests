@@ -1,4 +1,4 @@
-import ./teaching/apprentice { after_visits, spend }
+import ./shop/handling { after_visits, spend }
 
 test "the reason says that a cell is overheated only while it's red hot, in that same heat" {
   var shop = after_visits([(:charcoal, 14), (:forge, 3)])

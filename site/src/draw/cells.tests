@@ -1,4 +1,4 @@
-import ../teaching/apprentice { spend }
+import ../shop/handling { spend }
 
 test "the shaders get each cell's own heat, film, carbon, hardness and mark" {
   // This chisel has been warm all over, but only its tip has hardened, so it both chips and dents.

@@ -1,6 +1,6 @@
 import test_tabs { BrowserTab, css, role, wait }
 import ../rules/treatments { cracked_cells }
-import ../teaching/apprentice { after_visits }
+import ../shop/handling { after_visits }
 import ../viewer { Hue, cell_pixel, hue_at, look, open_smithy, room_pixel, speech, verdicts }
 
 fn overheated(seconds: Int) -> Steel {

@@ -2,10 +2,10 @@
 import shading { vec2 }
 import ../rules/blow { Job }
 import ../rules/shape
-import ../teaching/apprentice { Bath, after_visits, wait_steps }
+import ./handling { Bath, after_visits, wait_seconds, wait_steps }
 import ./smithy { Smithy, step_seconds, steps_per_second }
 import ./station { Station }
-import ./tongs { carry_y, clear_y }
+import ./tongs { Tug, carry_y, clear_y }
 
 fn cool_within(edit shop: Smithy, seconds: Int) {
   shop.leave_to_cool()
@@ -46,15 +46,12 @@ test "the wait ends for tongs that stop above their goal, between two stations" 
   expect not shop.tongs.has_arrived()
 }
 
-data Tug { x: i16, y: i8, steps: u8, is_drag: Bool }
-
 test "however they're tugged, the tongs stop within three seconds, and clear of any fire" (
   tugs: List<Tug>,
 ) {
   var shop = Smithy()
   for tug in tugs {
-    wanted = vec2(F32(tug.x % 300), F32(tug.y))
-    if tug.is_drag { shop.tongs.grab(1, wanted) } else { shop.tongs.reach_for(wanted) }
+    tug.pull(edit shop.tongs)
     for _ in 0..tug.steps { shop.tongs.step(step_seconds) }
   }
 
@@ -93,7 +90,7 @@ test "once a chisel has cooled on the anvil, waiting changes nothing that a blow
   shop.carry_to(:anvil)
   cool_within(edit shop, 130)
   cooled = shop.chisel
-  wait_steps(edit shop, 5 * steps_per_second)
+  wait_seconds(edit shop, 5)
   for job in Job.all {
     expect blow.strike(shop.chisel, job) == blow.strike(cooled, job)
   }

@@ -2,7 +2,7 @@
 import shading { vec2 }
 import ../rules/shape { edge, sites, skin }
 import ../rules/treatments { cracked_cells, hard_cells }
-import ../teaching/apprentice { after_visits, spend, wait_steps }
+import ./handling { after_visits, spend, wait_steps }
 import ./station { Station }
 
 test "water cracks the whole skin of an overheated chisel, and only a new bar is rid of that" {

@@ -3,8 +3,8 @@ import shading { vec2 }
 import ../rules/film { Color }
 import ../rules/shape { cell_count, edge }
 import ../teaching/advice { next_step }
-import ../teaching/apprentice { drag, hardened, spend, wait_steps, wait_until }
-import ../words { verdict }
+import ../teaching/cues { is_called }
+import ./handling { anvil_says, drag, hardened, polished, spend, wait_steps, wait_until }
 import ./smithy { Smithy }
 import ./station { Station }
 import ./tongs
@@ -17,10 +17,9 @@ fn colors(shop: Smithy) -> List<Color> {
 }
 
 fn tempered_to_straw() -> Smithy {
-  var shop = hardened(:granite)
-  spend(edit shop, 3, :wheel)
+  var shop = polished(:granite)
   shop.carry_to(:flame)
-  wait_until(edit shop, now => next_step(now).ends_with("Quench it!"))
+  wait_until(edit shop, is_called)
   spend(edit shop, 6, :water)
   shop
 }
@@ -45,7 +44,7 @@ test "a chisel that's dragged level from the water to the anvil keeps its colors
   wait_until(edit shop, now => now.marks is not none)
   expect not has_lost_color(before, shop)
   expect shop.chisel.color(edge) == :straw
-  expect shop.marks.map(marks => verdict(marks, shop.job)) == "It cuts granite without a mark."
+  expect anvil_says(shop) == "It cuts granite without a mark."
 }
 
 test "a chisel that's dragged level from the anvil back to the flame keeps its colors" {

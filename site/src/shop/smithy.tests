@@ -1,15 +1,12 @@
-fn Smithy.run_for(edit self, seconds: Int) {
-  for _ in 0..seconds * steps_per_second { @step() }
-}
+import ./handling { spend, wait_seconds }
 
 test "four stations bury the whole chisel, each in its own medium" {
   stop = each(Station.charcoal, Station.forge, Station.oil, Station.water)
   var shop = Smithy()
-  shop.carry_to(stop)
-  shop.run_for(2)
+  spend(edit shop, 2, stop)
   expect shape.skin.all(cell => shop.surroundings()[cell].name == stop.name)
   shop.lift()
-  shop.run_for(1)
+  wait_seconds(edit shop, 1)
   expect shape.skin.all(cell => shop.surroundings()[cell] == :air)
 }
 
@@ -23,42 +20,36 @@ test "a chisel that's as low as it can be carried has no cell in any station's m
 
 test "the flame plays on the shank, and leaves the edge alone" {
   var shop = Smithy()
-  shop.carry_to(:flame)
-  shop.run_for(2)
+  spend(edit shop, 2, :flame)
   expect (shop.surroundings()[shape.flank], shop.surroundings()[shape.edge]) == (:flame, :air)
 }
 
 test "dipping only the blade hardens only the blade" {
   var shop = Smithy()
-  shop.carry_to(:charcoal)
-  shop.run_for(14)
+  spend(edit shop, 14, :charcoal)
   shop.tongs.reach_for(vec2(Station.water.x, 40))
-  shop.run_for(4)
+  wait_seconds(edit shop, 4)
   expect shop.chisel.grains[shape.edge] is :hard(_)
   expect shop.chisel.degrees(shape.flank) > 500
 }
 
 test "one pass over the wheel polishes every cell" {
   var shop = Smithy()
-  for stop in [Station.forge, Station.water, Station.wheel] {
-    shop.carry_to(stop)
-    shop.run_for(6)
-  }
+  for stop in [Station.forge, Station.water, Station.wheel] { spend(edit shop, 6, stop) }
 
   for cell in 0..shape.cell_count { expect shop.chisel.color(cell) == :bright }
 }
 
 test "the anvil marks the chisel for the chosen job, until it's lifted" {
   var shop = Smithy()
-  shop.carry_to(:anvil)
-  shop.run_for(3)
+  spend(edit shop, 3, :anvil)
   expect shop.marks == blow.strike(shop.chisel, :granite)
   shop.choose(:oak)
   expect shop.marks is none
-  shop.run_for(2)
+  wait_seconds(edit shop, 2)
   expect shop.marks == blow.strike(shop.chisel, :oak)
   shop.lift()
-  shop.run_for(1)
+  wait_seconds(edit shop, 1)
   expect shop.marks is none
 }
 

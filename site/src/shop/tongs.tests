@@ -1,10 +1,15 @@
-data Tug { x: i16, y: i8, steps: u8, is_drag: Bool }
+// The tongs are sent somewhere, in the room or out of it, and then get this many steps.
+pub data Tug { x: i16, y: i8, steps: u8, is_drag: Bool }
+
+pub fn Tug.pull(self, edit tongs: Tongs) {
+  wanted = vec2(F32(@x % 300), F32(@y))
+  if @is_drag { tongs.grab(1, wanted) } else { tongs.reach_for(wanted) }
+}
 
 test "however it's tugged, the chisel stays out of the walls and the bench" (tugs: List<Tug>) {
   var tongs = Tongs()
   for tug in tugs {
-    wanted = vec2(F32(tug.x % 300), F32(tug.y))
-    if tug.is_drag { tongs.grab(1, wanted) } else { tongs.reach_for(wanted) }
+    tug.pull(edit tongs)
     for _ in 0..tug.steps {
       tongs.step(1.0 / 60.0)
       expect tongs.at.y <= tongs.station().lowest

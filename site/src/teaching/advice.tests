@@ -1,25 +1,12 @@
 import shading { vec2 }
+import ../shop/handling {
+  Bath, after_visits, anvil_says, drag, hardened, hold_high, new_bar, polished, quench_and_polish,
+  spend, strike, wait_seconds, wait_steps, wait_until,
+}
 import ../shop/station { Station }
 import ../shop/tongs { carry_y }
-import ../words { verdict }
-import ./apprentice {
-  Apprentice, Bath, Pace, after_visits, drag, hardened, spend, wait_steps, wait_until,
-}
-
-fn new_bar(job: Job) -> Smithy {
-  var shop = Smithy()
-  shop.choose(job)
-  shop
-}
-
-fn ready_to_plunge(job: Job) -> Smithy {
-  var shop = new_bar(job)
-  shop.carry_to(:charcoal)
-  wait_until(edit shop, now => next_step(now).contains("Plunge"))
-  shop
-}
-
-fn anvil_says(shop: Smithy) -> Text? { shop.marks.map(marks => verdict(marks, shop.job)) }
+import ./apprentice { Apprentice, Pace }
+import ./cues { either_bath, is_called, quench_at_the_call, ready_to_plunge }
 
 test "the smith keeps the chisel in the oil after its edge has hardened" {
   var shop = ready_to_plunge(:oak)
@@ -99,21 +86,11 @@ test "a new bar comes out right, however fast it's dragged" (job: Job, bath: Bat
   expect_promised_chisel(job, Apprentice(bath, 0), pace: pace)
 }
 
-// Chooses the station, and then presses W this many times.
-fn hold_high(edit shop: Smithy, stop: Station, presses: Int) {
-  shop.tongs.reach_for(vec2(stop.x, stop.lowest - 4 * F32(presses)))
-}
-
 fn with_blade_dipped(job: Job, seconds: Int) -> Smithy {
   var shop = ready_to_plunge(job)
   hold_high(edit shop, :water, 5)
-  for _ in 0..seconds * smithy.steps_per_second { shop.step() }
+  wait_seconds(edit shop, seconds)
   shop
-}
-
-fn quench_at_the_call(edit shop: Smithy) {
-  wait_until(edit shop, now => next_step(now).ends_with("Quench it!"))
-  spend(edit shop, 5, :water)
 }
 
 test "the call gives the right color when the chisel is held higher in the flame" {
@@ -125,17 +102,11 @@ test "the call gives the right color when the chisel is held higher in the flame
   expect shop.chisel.color(edge) == shop.job.temper
 }
 
-fn polished(job: Job) -> Smithy {
-  var shop = ready_to_plunge(job)
-  spend(edit shop, 6, :water)
-  spend(edit shop, 3, :wheel)
-  shop
-}
-
 test "an edge that's dragged out of the flame at the call keeps its temper" {
-  var shop = polished(:granite)
+  var shop = ready_to_plunge(:granite)
+  quench_and_polish(edit shop)
   shop.carry_to(:flame)
-  wait_until(edit shop, now => next_step(now).ends_with("Quench it!"))
+  wait_until(edit shop, is_called)
   drag(edit shop, vec2(Station.flame.x, carry_y), 20)
   spend(edit shop, 5, :water)
   strike(edit shop)
@@ -144,7 +115,8 @@ test "an edge that's dragged out of the flame at the call keeps its temper" {
 }
 
 test "an edge that's lowered slowly through the flame isn't scorched" {
-  var shop = polished(:granite)
+  var shop = ready_to_plunge(:granite)
+  quench_and_polish(edit shop)
   drag(edit shop, vec2(Station.wheel.x, carry_y), 30)
   drag(edit shop, vec2(Station.flame.x, carry_y), 30)
   drag(edit shop, vec2(Station.flame.x, Station.flame.lowest), 60)
@@ -152,9 +124,10 @@ test "an edge that's lowered slowly through the flame isn't scorched" {
 }
 
 test "a tip that's held in the flame stays cold, until the shank is lowered into it" {
-  var shop = polished(:granite)
+  var shop = ready_to_plunge(:granite)
+  quench_and_polish(edit shop)
   hold_high(edit shop, :flame, each(3, 4, 5, 6))
-  for _ in 0..5 * smithy.steps_per_second { shop.step() }
+  wait_seconds(edit shop, 5)
   expect shop.is_flame_low() and shop.chisel.degrees(edge) < 30
   shop.carry_to(:flame)
   quench_at_the_call(edit shop)
@@ -163,14 +136,8 @@ test "a tip that's held in the flame stays cold, until the shank is lowered into
 
 const lower_it = "Lower it all the way, so that the flame plays on the shank."
 
-fn hardened_and_polished(job: Job) -> Smithy {
-  var shop = hardened(job)
-  spend(edit shop, 3, :wheel)
-  shop
-}
-
 test "a chisel that's held too high in the flame is to be lowered, and then comes out right" {
-  var shop = hardened_and_polished(:granite)
+  var shop = polished(:granite)
   hold_high(edit shop, :flame, each(1..=4))
   wait_steps(edit shop, 120)
   expect next_step(shop) == lower_it
@@ -182,14 +149,14 @@ test "a chisel that's held too high in the flame is to be lowered, and then come
 }
 
 test "a chisel that's sent to the flame by its button is never to be lowered" {
-  var shop = hardened_and_polished(:granite)
+  var shop = polished(:granite)
   shop.carry_to(:flame)
   wait_until(edit shop, now => not next_step(now).starts_with("Warm the shank"))
   expect next_step(shop) == "That's the temper for granite. Quench it!"
 }
 
 test "lowering it when told, at once or up to a second late, ends in the promised chisel" {
-  var shop = hardened_and_polished(Job.all[each(0..3)])
+  var shop = polished(Job.all[each(0..3)])
   hold_high(edit shop, :flame, each(1, 2, 3, 6))
   heard = Apprentice(each(Bath.oil, Bath.water), each(0, 30, 60)).follow(edit shop)
   expect heard[0] == lower_it and not heard.any(words => words.contains("charcoal"))
@@ -204,7 +171,7 @@ test "wherever it's let go at the flame, a chisel is either lifted out, warming 
   x: Across,
   y: Down,
 ) {
-  var shop = hardened_and_polished(:granite)
+  var shop = polished(:granite)
   drag(edit shop, vec2(F32(x), F32(y)), 1)
   shop.tongs.let_go()
   wait_steps(edit shop, 90)
@@ -237,7 +204,7 @@ test "an edge that's held against the wheel gets the call too" {
 test "an apprentice who obeys the call at the wheel isn't sent to the flame on the way out" {
   var shop = with_blade_dipped(:granite, 5)
   shop.carry_to(:wheel)
-  wait_until(edit shop, now => next_step(now).ends_with("Quench it!"))
+  wait_until(edit shop, is_called)
   expect Apprentice(:water, 20).follow(edit shop) == [
     "That's the temper for granite. Quench it!",
     "Keep it in the water, until it's cool right through.",
@@ -256,14 +223,12 @@ test "the color comes back after the call, at any height on the wheel" {
   expect anvil_says(shop) == "It cuts {shop.job.name} without a mark."
 }
 
-fn is_called(shop: Smithy) -> Bool { next_step(shop).ends_with("Quench it!") }
-
 fn is_short_of_its_color(shop: Smithy) -> Bool {
   Int(shop.chisel.color(edge)) < Int(shop.job.temper)
 }
 
 test "a polished chisel that's put in the forge doesn't get the call before its color" {
-  var shop = hardened_and_polished(:oak)
+  var shop = polished(:oak)
   shop.carry_to(:forge)
   var heard = List<Text>()
   for _ in 0..5 * smithy.steps_per_second {
@@ -276,7 +241,7 @@ test "a polished chisel that's put in the forge doesn't get the call before its 
 }
 
 test "an edge that's snatched from the forge doesn't get the call in the air either" {
-  var shop = hardened_and_polished(:granite)
+  var shop = polished(:granite)
   spend(edit shop, 2, :water)
   shop.carry_to(:forge)
   wait_until(edit shop, now => now.chisel.degrees(edge) >= 150)
@@ -339,10 +304,7 @@ test "a black edge hears the call just as it reaches the color's heat" {
   (job, degrees) = each((Job.granite, 205), (Job.iron, 265), (Job.oak, 290))
   var shop = with_blade_dipped(job, 5)
   shop.lift()
-  wait_until(
-    edit shop,
-    now => now.chisel.degrees(edge) >= degrees or next_step(now).ends_with("Quench it!"),
-  )
+  wait_until(edit shop, now => now.chisel.degrees(edge) >= degrees or is_called(now))
   expect shop.chisel.color(edge) == :black and shop.chisel.degrees(edge) >= degrees
   expect next_step(shop) == "That's the temper for {job.name}. Quench it!"
 }
@@ -361,19 +323,13 @@ test "a color from before the edge hardened has to be polished off" {
 fn struck_after_straw(presses: Int, seconds_late: Int) -> Smithy {
   var shop = new_bar(:granite)
   spend(edit shop, 16, :charcoal)
-  spend(edit shop, 6, :water)
-  spend(edit shop, 3, :wheel)
+  quench_and_polish(edit shop)
   hold_high(edit shop, :flame, presses)
   wait_until(edit shop, now => now.chisel.color(edge) == :straw)
-  for _ in 0..seconds_late * smithy.steps_per_second { shop.step() }
+  wait_seconds(edit shop, seconds_late)
   spend(edit shop, 5, :water)
   strike(edit shop)
   shop
-}
-
-fn strike(edit shop: Smithy) {
-  shop.carry_to(:anvil)
-  wait_until(edit shop, now => now.marks is not none)
 }
 
 test "a head that missed the flame chips, and the advice mends it without hardening it again" {
@@ -510,7 +466,7 @@ fn expect_report_and_remedy(job: Job, hardened_in: Bath?, visits: [Visit], pupil
 
   for visit in visits {
     hold_high(edit shop, visit.stop, visit.presses)
-    for _ in 0..visit.seconds * smithy.steps_per_second { shop.step() }
+    wait_seconds(edit shop, visit.seconds)
   }
 
   shop.choose(job)  // This gets a fresh blow, even if it's on the anvil already.
@@ -553,7 +509,6 @@ test "an edge that has lost its carbon in the forge goes back to the charcoal" {
 }
 
 const lower_it_through = "Lower it all the way, so that it heats right through."
-const plunge_it = "That's enough carbon, and enough heat. Plunge it in oil or water."
 
 // A new bar, after this many presses of S.
 fn lowered(presses: Int) -> Smithy {
@@ -564,7 +519,7 @@ fn lowered(presses: Int) -> Smithy {
 
 test "a chisel that's partway into the charcoal is to be lowered, until its button is pressed" {
   var shop = lowered(each(6, 2, 3))
-  wait_steps(edit shop, 20 * 60)
+  wait_seconds(edit shop, 20)
   expect next_step(shop) == lower_it_through
   shop.carry_to(:charcoal)
   expect next_step(shop) != lower_it_through
@@ -572,17 +527,17 @@ test "a chisel that's partway into the charcoal is to be lowered, until its butt
 
 test "halfway into the charcoal and then all the way, it's ready within four seconds" {
   var shop = lowered(6)
-  wait_steps(edit shop, 20 * 60)
+  wait_seconds(edit shop, 20)
   spend(edit shop, 4, :charcoal)
-  expect next_step(shop) == plunge_it
+  expect next_step(shop) == either_bath
 }
 
 test "the plunge is still called short of the bottom" {
   var shop = lowered(8)
-  wait_steps(edit shop, 5 * 60)
+  wait_seconds(edit shop, 5)
   expect next_step(shop) == lower_it_through
-  wait_steps(edit shop, 7 * 60)
-  expect next_step(shop) == plunge_it
+  wait_seconds(edit shop, 7)
+  expect next_step(shop) == either_bath
 }
 
 test "a chisel that's sent to the charcoal by its button is never to be lowered" {
@@ -602,7 +557,7 @@ test "at any depth in the charcoal or the forge, only the advice that names that
   var shop = if was_hardened { hardened(:granite) } else { Smithy() }
   for visit in visits {
     hold_high(edit shop, visit.stop, visit.presses)
-    wait_steps(edit shop, visit.seconds * 60)
+    wait_seconds(edit shop, visit.seconds)
     for fire in [Station.charcoal, Station.forge] { expect_advice_at_each_depth(shop, fire) }
   }
 }

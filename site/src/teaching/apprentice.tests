@@ -1,15 +1,10 @@
 // An apprentice for the tests, who goes by the smith's words and never looks at the steel.
 import shading { Vec2, vec2 }
-import ../rules/blow { Job }
+import ../shop/handling { Bath, hand_of, stroke }
 import ../shop/smithy { Smithy, steps_per_second }
 import ../shop/station { Station }
 import ../shop/tongs { carry_y }
 import ./advice { next_step }
-
-pub table Bath | stop: Station {
-  oil          | :oil
-  water        | :water
-}
 
 // The steps between hearing something and doing it.
 pub type Delay = Int where 0 <= it <= steps_per_second
@@ -64,57 +59,10 @@ fn Apprentice.station_named(self, words: Str) -> Station? {
   Station.all.first_where(stop => words.contains(stop.name))
 }
 
-pub fn spend(edit shop: Smithy, seconds: Int, stop: Station) {
-  shop.carry_to(stop)
-  wait_steps(edit shop, seconds * steps_per_second)
-}
-
-pub fn wait_steps(edit shop: Smithy, steps: Int) {
-  for _ in 0..steps { shop.step() }
-}
-
-// A new bar for granite, after this many seconds at each of these stations.
-pub fn after_visits(visits: [(Station, Int)]) -> Smithy {
-  var shop = Smithy()
-  for (stop, seconds) in visits { spend(edit shop, seconds, stop) }
-  shop
-}
-
-pub fn hardened(job: Job) -> Smithy {
-  var shop = Smithy()
-  shop.choose(job)
-  spend(edit shop, 14, :charcoal)
-  spend(edit shop, 6, :water)
-  shop
-}
-
-// Moves the hand evenly to this place, and doesn't let go.
-pub fn drag(edit shop: Smithy, to: Vec2, steps: Int) {
-  for place in stroke(hand_of(shop), to, steps) {
-    shop.tongs.grab(1, place)
-    shop.step()
-  }
-}
-
-fn hand_of(shop: Smithy) -> Vec2 { shop.tongs.hand?.at else shop.tongs.goal }
-
 fn route(from: Vec2, stop: Station, pace: Pace) -> List<Vec2> {
   (raised, above, lowered) =
     (vec2(from.x, carry_y), vec2(stop.x, carry_y), vec2(stop.x, stop.lowest))
   if from == lowered { return [] }
   if from.x == lowered.x and from.y > tongs.clear_y { return stroke(from, lowered, pace) }
   stroke(from, raised, pace) + stroke(raised, above, pace) + stroke(above, lowered, pace)
-}
-
-fn stroke(from: Vec2, to: Vec2, steps: Int) -> List<Vec2> {
-  List.filled_by(steps, k => from.mix(to, F32(k + 1) / F32(steps)))
-}
-
-pub fn wait_until(edit shop: Smithy, is_ready: fn(Smithy) -> Bool) {
-  for _ in 0..60 * steps_per_second {
-    if is_ready(shop) { return }
-    shop.step()
-  }
-
-  panic("after a minute, the advice is still: {next_step(shop)}")
 }

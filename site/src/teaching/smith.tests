@@ -1,6 +1,6 @@
 import ../rules/film { Color }
 import ../rules/treatments { cracked_cells }
-import ../words { verdict }
+import ../shop/handling { anvil_says }
 
 // The smithy just after this lesson's test blow.
 fn after_lesson(lesson: Lesson) -> Smithy {
@@ -33,8 +33,7 @@ test "the sixth lesson ends with a polished chisel that would snap, and no other
   lesson = Lesson.all[each(0..6)]
   shop = after_lesson(lesson)
   if lesson == :too_hot {
-    expect shop.marks.map(marks => verdict(marks, shop.job))
-      == "On granite, it would snap: 144 cells are cracked."
+    expect anvil_says(shop) == "On granite, it would snap: 144 cells are cracked."
     expect shop.chisel.crack() == :overheated and shop.chisel.color(shape.edge) == :bright
   } else {
     expect cracked_cells(shop.chisel) == []

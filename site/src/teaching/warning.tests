@@ -1,13 +1,13 @@
 // When the smith warns that water may crack the chisel, and what comes of heeding that.
 import ../rules/shape { edge }
 import ../rules/treatments { cracked_cells }
+import ../shop/handling { after_visits, anvil_says, spend, wait_steps, wait_until }
 import ../shop/smithy { Smithy, steps_per_second }
 import ../shop/station { Station }
-import ../words { verdict }
 import ./advice { next_step }
-import ./apprentice { Apprentice, Delay, after_visits, spend, wait_steps, wait_until }
+import ./apprentice { Apprentice, Delay }
+import ./cues { either_bath }
 
-const either_bath = "That's enough carbon, and enough heat. Plunge it in oil or water."
 const only_oil = "That's enough carbon, and enough heat. Plunge it in oil. Water may crack it."
 
 fn is_warned(shop: Smithy) -> Bool { next_step(shop).ends_with("Water may crack it.") }
@@ -53,7 +53,7 @@ test "a chisel that was soaked through and hardened in oil can have its temper q
   heard = Apprentice(:water, each(0, 30, 60)).follow(edit shop)
   expect heard.has("That's the temper for granite. Quench it!")
   expect not heard.any(words => words.contains("crack")) and cracked_cells(shop.chisel) == []
-  expect shop.marks.map(marks => verdict(marks, shop.job)) == "It cuts granite without a mark."
+  expect anvil_says(shop) == "It cuts granite without a mark."
 }
 
 test "a new heat brings no warning from the one before" {
