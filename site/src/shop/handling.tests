@@ -1,6 +1,7 @@
 // Ways to handle a chisel in the smithy, which several files of tests share.
 import shading { Vec2, vec2 }
 import ../rules/blow { Job }
+import ../rules/shape { edge }
 import ../teaching/advice { next_step }
 import ../words { verdict }
 import ./smithy { Smithy, steps_per_second }
@@ -36,6 +37,15 @@ pub fn spend(edit shop: Smithy, seconds: Int, stop: Station) {
 // Chooses the station, and then presses W this many times.
 pub fn hold_high(edit shop: Smithy, stop: Station, presses: Int) {
   shop.tongs.reach_for(vec2(stop.x, stop.lowest - 4 * F32(presses)))
+}
+
+pub type Presses = Int where 0 <= it <= 8
+pub type Seconds = Int where 1 <= it <= 15
+pub data Visit { stop: Station, presses: Presses, seconds: Seconds }
+
+pub fn Visit.make(self, edit shop: Smithy) {
+  hold_high(edit shop, @stop, @presses)
+  wait_seconds(edit shop, @seconds)
 }
 
 // Moves the hand evenly to this place, and doesn't let go.
@@ -90,5 +100,18 @@ pub fn polished(job: Job) -> Smithy {
   var shop = new_bar(job)
   spend(edit shop, 14, :charcoal)
   quench_and_polish(edit shop)
+  shop
+}
+
+// A chisel for granite, just struck. It was quenched this many seconds after its edge turned straw.
+pub fn struck_after_straw(presses: Int, seconds_late: Int) -> Smithy {
+  var shop = new_bar(:granite)
+  spend(edit shop, 16, :charcoal)
+  quench_and_polish(edit shop)
+  hold_high(edit shop, :flame, presses)
+  wait_until(edit shop, now => now.chisel.color(edge) == :straw)
+  wait_seconds(edit shop, seconds_late)
+  spend(edit shop, 5, :water)
+  strike(edit shop)
   shop
 }
