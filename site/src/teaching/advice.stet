@@ -30,7 +30,7 @@ type Advice =
   | soak_longer
   | reheat(Softness)
   | heat_through(Station)
-  | lower_into_fire
+  | lower_into(Station)
   | plunge
   | hurry
   | keep_in(Medium)
@@ -38,7 +38,6 @@ type Advice =
   | polish
   | warm_to_color
   | warm_again
-  | lower
   | too_fast
   | quench
   | harden_again
@@ -72,7 +71,8 @@ fn Advice.words(self, job: Job, baths: Str = "oil or water") -> Text {
     :reheat(:too_slow) => "It cooled too slowly. Heat it in the forge, and then quench it."
     :reheat(_) => "It has its carbon. Heat it in the forge, and then quench it."
     :heat_through(fire) => "The edge is hot, but the core needs longer in the {fire.name}."
-    :lower_into_fire => "Lower it all the way, so that it heats right through."
+    :lower_into(:flame) => "Lower it all the way, so that the flame plays on the shank."
+    :lower_into(_) => "Lower it all the way, so that it heats right through."
     :plunge => "That's enough carbon, and enough heat. Plunge it in {baths}."
     :hurry => "It's losing its heat. It has to cool fast now, or it won't harden."
     :keep_in(bath) => "Keep it in the {bath.name}, until it's cool right through."
@@ -80,7 +80,6 @@ fn Advice.words(self, job: Job, baths: Str = "oil or water") -> Text {
     :polish => "The edge is hard, but brittle. Now polish it on the wheel, so that the colors show."
     :warm_to_color => "Warm the shank in the flame, until the edge turns {job.temper.name}."
     :warm_again => "It's still brittle in places. Warm it again, all the way down in the flame."
-    :lower => "Lower it all the way, so that the flame plays on the shank."
     :too_fast => "It's heating too fast for its color."
     :quench => "That's the temper for {job.name}. Quench it!"
     :harden_again => "It's too soft for {job.name}. Harden it again, from the charcoal."
@@ -93,12 +92,13 @@ fn Advice.words(self, job: Job, baths: Str = "oil or water") -> Text {
   }
 }
 
-// The charcoal or the forge, if the words name one of them.
+// The fire that the words send the chisel to, or keep it in.
 fn Advice.fire(self) -> Station? {
   match self {
     :pack | :soak_longer | :harden_again => Station.charcoal
     :reheat(_) => Station.forge
     :heat_through(fire) => fire
+    :warm_to_color | :warm_again => Station.flame
     else => none
   }
 }
@@ -107,7 +107,6 @@ fn advise(shop: Smithy) -> Advice {
   // The smith gives up on just a cracked chisel, and so never praises one.
   spec is_whole = shop.chisel.is_whole()
   claim (result is :give_up(_)) == not is_whole
-  claim if result == :praise { is_whole }
 
   // A chisel is praised only after a blow that marked none of its cells.
   claim if result == :praise {
@@ -121,14 +120,17 @@ fn advise(shop: Smithy) -> Advice {
   claim if shop.marks is some(marks)
       and (every mark in marks { mark == :sound })
       and is_sound(shop.chisel, shop.job)
-      and has_cooled(shop.chisel)
+      and is_cool_right_through(shop.chisel)
       and is_edge_hard_enough(shop) {
     result == :praise
   }
 
   // A hot chisel is kept in its bath, and is never sent to the wheel or the anvil, or praised.
-  claim if is_whole and is_edge_wet(shop) and not has_cooled(shop.chisel) { result is :keep_in(_) }
-  claim if result is :polish | :try_it | :try_again | :praise { has_cooled(shop.chisel) }
+  claim if is_whole and is_edge_wet(shop) and not is_cool_right_through(shop.chisel) {
+    result is :keep_in(_)
+  }
+
+  claim if result is :polish | :try_it | :try_again | :praise { is_cool_right_through(shop.chisel) }
 
   // The plunge is called only when it could harden the edge, and the core is red hot too.
   claim if result == :plunge {
@@ -169,16 +171,11 @@ fn advise(shop: Smithy) -> Advice {
 
   // An edge that's past its color's heat is never sent to the flame for more, whatever the wheel
   // has left of its color.
-  claim if is_edge_past_its_heat(shop) { result is not (:warm_to_color | :warm_again | :lower) }
-
-  // Nobody is left warming a chisel that's too high in the flame, and no other is to be lowered.
-  claim if is_short_of_the_bottom(shop, :flame) {
-    result is not (:warm_to_color | :warm_again)
-  } else {
-    result != :lower
+  claim if is_edge_past_its_heat(shop) {
+    result is not (:warm_to_color | :warm_again | :lower_into(:flame))
   }
 
-  // Nor is anyone sent to the charcoal or the forge, or kept there, who's only partway into it.
+  // Nobody is sent to a fire, or kept there, who's only partway into it.
   claim if is_short_of_the_bottom(shop, :charcoal) {
     result is not (:pack | :soak_longer | :harden_again | :heat_through(:charcoal))
   }
@@ -187,10 +184,25 @@ fn advise(shop: Smithy) -> Advice {
     result is not (:reheat(_) | :heat_through(:forge))
   }
 
-  claim if result == :lower_into_fire {
-    is_short_of_the_bottom(shop, :charcoal) or is_short_of_the_bottom(shop, :forge)
+  claim if is_short_of_the_bottom(shop, :flame) { result is not (:warm_to_color | :warm_again) }
+
+  // No other chisel is to be lowered.
+  claim if result is :lower_into(fire) {
+    fire is :charcoal | :forge | :flame and is_short_of_the_bottom(shop, fire)
   }
 
+  // Short of the bottom of the charcoal or the forge, the core may never get red hot. The flame
+  // either stays low, or plays so near the edge that its color races.
+  advice = what_it_needs(shop)
+  if advice.fire() is some(fire) and is_too_high(shop, fire) { :lower_into(fire) } else { advice }
+}
+
+fn is_too_high(shop: Smithy, fire: Station) -> Bool {
+  shop.tongs.destination() == fire and shop.tongs.goal.y < fire.lowest
+}
+
+// What the chisel needs next, however high in a fire it's held.
+fn what_it_needs(shop: Smithy) -> Advice {
   if shop.chisel.crack() is some(cause) { return :give_up(cause) }
   around_edge = medium_at_edge(shop)
   if around_edge is :oil | :water and not shop.chisel.is_cool() { return :keep_in(around_edge) }
@@ -198,7 +210,7 @@ fn advise(shop: Smithy) -> Advice {
   // The edge is the first to take in carbon, and the first to lose it in the forge.
   carbon = shop.chisel.carbon.amounts
   is_soaked = min(carbon[edge], carbon[behind_edge]) >= full_carbon
-  advice: Advice = match shop.chisel.grains[edge] {
+  match shop.chisel.grains[edge] {
     :soft(reason) if is_soaked => :reheat(reason)
     :soft(_) => :pack
     :hot if not is_soaked => :soak_longer
@@ -207,16 +219,80 @@ fn advise(shop: Smithy) -> Advice {
     :cooling(_) => :hurry
     :hard(hardened) => temper(shop, hardened)
   }
-
-  // Short of the bottom, the core may never get red hot, however long it's left.
-  if advice.fire() is some(fire) and is_too_high(shop, fire) { :lower_into_fire } else { advice }
 }
+
+fn temper(shop: Smithy, hardened: Hardened) -> Advice {
+  (chisel, job) = (shop.chisel, shop.job)
+
+  // A blow's marks go when the chisel is lifted, so the smith goes by those that one would leave.
+  foreseen = blow.strike(chisel, job)
+  if is_too_soft(shop, foreseen) {
+    :harden_again
+  } else if chisel.is_cool() and not foreseen.has(:chip) {
+    marks = shop.marks else return :try_it
+    if marks.all(mark => mark == :sound) { :praise } else { :try_again }
+  } else if has_its_temper(shop, hardened) {
+    // The rest can go on tempering only while the edge is too cool for its color to run.
+    is_edge_safe = chisel.degrees(edge) < job.temper.from_degrees
+    if foreseen.has(:chip) and is_edge_safe { return :warm_again }
+    shows_color = Int(chisel.color(edge)) >= Int(job.temper)
+    if shows_color or is_fresh_from_wheel(shop) { :quench } else { :too_fast }
+  } else if chisel.color(edge).from_degrees > hardened.temper {
+    // This film is from before the edge hardened, and would hide the colors.
+    if chisel.is_cool() { :polish } else { :cool_first }
+  } else {
+    :warm_to_color
+  }
+}
+
+// A shank that's still hot would dent too, so only the edge is judged until every cell has set.
+fn is_too_soft(shop: Smithy, foreseen: [Mark]) -> Bool {
+  has_set = shop.chisel.grains.all(state => state is :soft(_) | :hard(_))
+  blow.hardness_at(shop.chisel, edge) < shop.job.hardness or (has_set and foreseen.has(:dent))
+}
+
+// Whether the edge has got as far as the job's color, and has had that color's heat since it set.
+// With heat to spare, it has its temper whatever color it shows.
+fn has_its_temper(shop: Smithy, hardened: Hardened) -> Bool {
+  wanted = shop.job.temper
+  if shop.chisel.degrees(edge) >= wanted.from_degrees + regrowth_degrees { return true }
+  extra = if shop.tongs.destination() == :wheel { regrowth_degrees } else { 0 }
+  Int(shop.chisel.color(edge)) >= Int(wanted) and hardened.temper >= wanted.from_degrees + extra
+}
+
+// Whether the edge is at the wheel or left it within the last second, and isn't in a fire.
+fn is_fresh_from_wheel(shop: Smithy) -> Bool {
+  tick = shop.last_at_wheel else return false
+  shop.chisel.ticks - tick <= grain.ticks_per_second
+    and medium_at_edge(shop) is not (:charcoal | :forge)
+}
+
+fn is_water_risky(chisel: Steel) -> Bool {
+  // Some cell of the skin has yet to set, and either it has had 2.5 seconds at 1,000 degrees in its
+  // latest heat, or the core has 0.30% carbon.
+  claim result == any cell in shape.skin {
+    chisel.grains[cell] is :hot | :cooling(_)
+      and (2 * overheating.in_latest_heat(chisel.histories[cell]) >= 5 * grain.ticks_per_second
+        or chisel.carbon.amounts[core] >= 3000)
+  }
+
+  is_core_rich = chisel.carbon.amounts[core] >= risky_core
+  shape.skin.any(cell => {
+    is_unset = chisel.grains[cell] is :hot | :cooling(_)
+    is_unset and (is_core_rich or chisel.ticks_too_hot[cell] >= risky_ticks)
+  })
+}
+
+fn medium_at_edge(shop: Smithy) -> Medium { shop.tongs.station().medium_at(shop.place_of(edge)) }
+
+// The rest are the terms that the claims use. Some look like the code above, and are kept apart
+// from it so that one slip can't change both.
 
 spec fn is_sound(chisel: Steel, job: Job) -> Bool {
   every mark in blow.strike(chisel, job) { mark == :sound }
 }
 
-spec fn has_cooled(chisel: Steel) -> Bool {
+spec fn is_cool_right_through(chisel: Steel) -> Bool {
   every cell in 0..shape.cell_count { chisel.degrees(cell) <= 150 }
 }
 
@@ -259,76 +335,3 @@ spec fn has_wheel_to_blame(shop: Smithy) -> Bool {
 spec fn is_edge_tempered_to(shop: Smithy, degrees: Int) -> Bool {
   shop.chisel.grains[edge] is :hard(hardened) and hardened.temper >= degrees
 }
-
-fn temper(shop: Smithy, hardened: Hardened) -> Advice {
-  (chisel, job) = (shop.chisel, shop.job)
-
-  // A blow's marks go when the chisel is lifted, so the smith goes by those that one would leave.
-  foreseen = blow.strike(chisel, job)
-  if is_too_soft(shop, foreseen) {
-    :harden_again
-  } else if chisel.is_cool() and not foreseen.has(:chip) {
-    marks = shop.marks else return :try_it
-    if marks.all(mark => mark == :sound) { :praise } else { :try_again }
-  } else if has_its_temper(shop, hardened) {
-    // The rest can go on tempering only while the edge is too cool for its color to run.
-    is_edge_safe = chisel.degrees(edge) < job.temper.from_degrees
-    if foreseen.has(:chip) and is_edge_safe { return lower_or(shop, :warm_again) }
-    shows_color = Int(chisel.color(edge)) >= Int(job.temper)
-    if shows_color or is_fresh_from_wheel(shop) { :quench } else { :too_fast }
-  } else if chisel.color(edge).from_degrees > hardened.temper {
-    // This film is from before the edge hardened, and would hide the colors.
-    if chisel.is_cool() { :polish } else { :cool_first }
-  } else {
-    lower_or(shop, :warm_to_color)
-  }
-}
-
-// Short of the bottom, the flame either stays low, or plays so near the edge that its color races.
-fn lower_or(shop: Smithy, warm: Advice) -> Advice {
-  if is_too_high(shop, :flame) { :lower } else { warm }
-}
-
-fn is_too_high(shop: Smithy, fire: Station) -> Bool {
-  shop.tongs.destination() == fire and shop.tongs.goal.y < fire.lowest
-}
-
-// A shank that's still hot would dent too, so only the edge is judged until every cell has set.
-fn is_too_soft(shop: Smithy, foreseen: [Mark]) -> Bool {
-  has_set = shop.chisel.grains.all(state => state is :soft(_) | :hard(_))
-  blow.hardness_at(shop.chisel, edge) < shop.job.hardness or (has_set and foreseen.has(:dent))
-}
-
-// Whether the edge has got as far as the job's color, and has had that color's heat since it set.
-// With heat to spare, it has its temper whatever color it shows.
-fn has_its_temper(shop: Smithy, hardened: Hardened) -> Bool {
-  wanted = shop.job.temper
-  if shop.chisel.degrees(edge) >= wanted.from_degrees + regrowth_degrees { return true }
-  extra = if shop.tongs.destination() == :wheel { regrowth_degrees } else { 0 }
-  Int(shop.chisel.color(edge)) >= Int(wanted) and hardened.temper >= wanted.from_degrees + extra
-}
-
-// Whether the edge is at the wheel or left it within the last second, and isn't in a fire.
-fn is_fresh_from_wheel(shop: Smithy) -> Bool {
-  tick = shop.last_at_wheel else return false
-  shop.chisel.ticks - tick <= grain.ticks_per_second
-    and medium_at_edge(shop) is not (:charcoal | :forge)
-}
-
-fn is_water_risky(chisel: Steel) -> Bool {
-  // Some cell of the skin has yet to set, and either it has had 2.5 seconds at 1,000 degrees in its
-  // latest heat, or the core has 0.30% carbon.
-  claim result == any cell in shape.skin {
-    chisel.grains[cell] is :hot | :cooling(_)
-      and (2 * overheating.in_latest_heat(chisel.histories[cell]) >= 5 * grain.ticks_per_second
-        or chisel.carbon.amounts[core] >= 3000)
-  }
-
-  is_core_rich = chisel.carbon.amounts[core] >= risky_core
-  shape.skin.any(cell => {
-    is_unset = chisel.grains[cell] is :hot | :cooling(_)
-    is_unset and (is_core_rich or chisel.ticks_too_hot[cell] >= risky_ticks)
-  })
-}
-
-fn medium_at_edge(shop: Smithy) -> Medium { shop.tongs.station().medium_at(shop.place_of(edge)) }
