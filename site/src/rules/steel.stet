@@ -72,7 +72,8 @@ spec fn agrees(state: Grain, degrees: Int, carbon: Int) -> Bool {
   match state {
     :hot => degrees >= critical
     :cooling(_) => sets_at < degrees < critical
-    :soft(_) => degrees < critical
+    :soft(:too_slow) => degrees < critical
+    :soft(:never_hot | :too_lean) => degrees < critical and carbon < grain.least_carbon
     :hard(hardened) => degrees <= hardened.temper < critical and hardened.carbon == carbon
   }
 }

@@ -1,6 +1,6 @@
 // What the smith tells an apprentice who has the tongs. It goes by the state of the chisel.
 import ../rules/blow { Job, Mark }
-import ../rules/grain { Hardened, Softness }
+import ../rules/grain { Hardened }
 import ../rules/medium { Medium }
 import ../rules/overheating
 import ../rules/shape { core, edge }
@@ -28,7 +28,7 @@ const risky_core = 3000
 type Advice =
   | pack
   | soak_longer
-  | reheat(Softness)
+  | reheat
   | heat_through(Station)
   | lower_into(Station)
   | plunge
@@ -68,8 +68,7 @@ fn Advice.words(self, job: Job, baths: Str = "oil or water") -> Text {
   match self {
     :pack => "The blade needs carbon. Pack it in the charcoal."
     :soak_longer => "It's hot enough, but the blade needs a longer soak in the charcoal."
-    :reheat(:too_slow) => "It cooled too slowly. Heat it in the forge, and then quench it."
-    :reheat(_) => "It has its carbon. Heat it in the forge, and then quench it."
+    :reheat => "It cooled too slowly. Heat it in the forge, and then quench it."
     :heat_through(fire) => "The edge is hot, but the core needs longer in the {fire.name}."
     :lower_into(:flame) => "Lower it all the way, so that the flame plays on the shank."
     :lower_into(_) => "Lower it all the way, so that it heats right through."
@@ -96,7 +95,7 @@ fn Advice.words(self, job: Job, baths: Str = "oil or water") -> Text {
 fn Advice.fire(self) -> Station? {
   match self {
     :pack | :soak_longer | :harden_again => Station.charcoal
-    :reheat(_) => Station.forge
+    :reheat => Station.forge
     :heat_through(fire) => fire
     :warm_to_color | :warm_again => Station.flame
     else => none
@@ -131,6 +130,9 @@ fn advise(shop: Smithy) -> Advice {
   }
 
   claim if result is :polish | :try_it | :try_again | :praise { is_cool_right_through(shop.chisel) }
+
+  // A soft edge that has its carbon can only have cooled too slowly, which is what the smith says.
+  claim if result == :reheat { shop.chisel.grains[edge] == :soft(:too_slow) }
 
   // The plunge is called only when it could harden the edge, and the core is red hot too.
   claim if result == :plunge {
@@ -180,9 +182,7 @@ fn advise(shop: Smithy) -> Advice {
     result is not (:pack | :soak_longer | :harden_again | :heat_through(:charcoal))
   }
 
-  claim if is_short_of_the_bottom(shop, :forge) {
-    result is not (:reheat(_) | :heat_through(:forge))
-  }
+  claim if is_short_of_the_bottom(shop, :forge) { result is not (:reheat | :heat_through(:forge)) }
 
   claim if is_short_of_the_bottom(shop, :flame) { result is not (:warm_to_color | :warm_again) }
 
@@ -211,7 +211,7 @@ fn what_it_needs(shop: Smithy) -> Advice {
   carbon = shop.chisel.carbon.amounts
   is_soaked = min(carbon[edge], carbon[behind_edge]) >= full_carbon
   match shop.chisel.grains[edge] {
-    :soft(reason) if is_soaked => :reheat(reason)
+    :soft(_) if is_soaked => :reheat
     :soft(_) => :pack
     :hot if not is_soaked => :soak_longer
     :hot if shop.chisel.grains[core] == :hot => :plunge
