@@ -179,7 +179,7 @@ pub fn let_it_cool() {
   claim was_cool or @shop.tongs.hand is none
 
   // The tongs keep their goal, unless that's in a fire, and then they go up.
-  claim if was_cool or (old @shop).tongs.destination() is not (:charcoal | :forge | :flame) {
+  claim if was_cool or not (old @shop).tongs.is_heading_into_fire() {
     identical(@shop.tongs.goal, old @shop.tongs.goal)
   } else {
     @shop.tongs.goal.y == tongs.carry_y

@@ -11,3 +11,5 @@ pub table Medium | label: Str | degrees: Int | heat_rate: Int | carbon: Int | ca
   flame          | "Flame"    | 760          | 120            | 0           | 0
   wheel          | "Wheel"    | 20           | 6              | 0           | 0
 }
+
+pub spec fn Medium.is_fire(self) -> Bool { self is :charcoal | :forge | :flame }

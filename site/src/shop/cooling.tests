@@ -5,7 +5,7 @@ import ../rules/shape
 import ./handling { Bath, after_visits, wait_seconds, wait_steps }
 import ./smithy { Smithy, step_seconds, steps_per_second }
 import ./station { Station }
-import ./tongs { Tug, carry_y, clear_y }
+import ./tongs { Tug, carry_y, clear_y, is_at_goal }
 
 fn cool_within(edit shop: Smithy, seconds: Int) {
   shop.leave_to_cool()
@@ -43,7 +43,7 @@ test "the wait ends for tongs that stop above their goal, between two stations" 
   var shop = Smithy()
   shop.tongs.reach_for(vec2(33, clear_y))
   cool_within(edit shop, 2)
-  expect not shop.tongs.has_arrived()
+  expect not is_at_goal(shop.tongs)
 }
 
 test "however they're tugged, the tongs stop within three seconds, and clear of any fire" (

@@ -7,7 +7,7 @@ import ../teaching/cues { is_called }
 import ./handling { anvil_says, drag, hardened, polished, spend, wait_steps, wait_until }
 import ./smithy { Smithy }
 import ./station { Station }
-import ./tongs
+import ./tongs { is_at_goal }
 
 // This is lower than the chisel can go at any station.
 const floor_y: F32 = 80
@@ -52,7 +52,7 @@ test "a chisel that's dragged level from the anvil back to the flame keeps its c
   spend(edit shop, 3, :anvil)
   before = colors(shop)
   drag_level(edit shop, :anvil, :flame, floor_y, 90)
-  wait_until(edit shop, now => now.tongs.has_arrived())
+  wait_until(edit shop, now => is_at_goal(now.tongs))
   expect not has_lost_color(before, shop)
 }
 

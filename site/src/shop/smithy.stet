@@ -78,8 +78,8 @@ pub spec fn has_only_waited(before: Smithy, after: Smithy) -> Bool {
 
 // Whether no cell is in a fire, even one that's burning low, and the tongs aren't heading into one.
 pub spec fn Smithy.is_out_of_the_fires(self) -> Bool {
-  @tongs.destination() is not (:charcoal | :forge | :flame) and every cell in 0..shape.cell_count {
-    @tongs.station().medium_at(@place_of(cell)) is not (:charcoal | :forge | :flame)
+  not @tongs.is_heading_into_fire() and every cell in 0..shape.cell_count {
+    not @tongs.station().medium_at(@place_of(cell)).is_fire()
   }
 }
 
@@ -102,9 +102,9 @@ pub fn Smithy.lift(edit self) { @tongs.reach_for(vec2(@tongs.goal.x, tongs.carry
 
 // Ends any drag, and sends the tongs to the air above any fire that they're in or heading for.
 pub fn Smithy.leave_to_cool(edit self) {
-  claim @tongs.hand is none and @tongs.destination() is not (:charcoal | :forge | :flame)
+  claim @tongs.hand is none and not @tongs.is_heading_into_fire()
   claim @job == old @job
-  claim if (old self).tongs.destination() is :charcoal | :forge | :flame {
+  claim if (old self).tongs.is_heading_into_fire() {
     @tongs.goal.y == tongs.carry_y
   } else {
     identical(@tongs.goal, old @tongs.goal)
@@ -117,12 +117,13 @@ pub fn Smithy.leave_to_cool(edit self) {
 pub fn Smithy.has_cooled(self) -> Bool { @tongs.has_stopped() and @chisel.is_cool() }
 
 pub proof fn stops_out_of_the_fires(shop: Smithy) {
-  require shop.tongs.has_stopped() and shop.tongs.destination() is not (:charcoal | :forge | :flame)
+  require shop.tongs.has_stopped() and not shop.tongs.is_heading_into_fire()
   claim shop.is_out_of_the_fires()
 
-  prove shop.tongs.at.y <= 29 or shop.tongs.destination() == shop.tongs.station()
+  // Tongs stop within 0.3 of their place, so those that head no lower than `clear_y` are raised.
+  prove shop.tongs.at.y <= station.raised_y or shop.tongs.destination() == shop.tongs.station()
   prove every cell in 0..shape.cell_count {
-    shop.tongs.at.y > 29 or not (shop.place_of(cell).y > 58)
+    shop.tongs.at.y > station.raised_y or not (shop.place_of(cell).y > station.open_air_y)
   } by {
     station.hangs_above_everything(cell, shop.tongs.at)
   }

@@ -19,6 +19,17 @@ pub const wheel_radius: F32 = 12.5
 // This is the top of the block that lies on the anvil.
 pub const block_y: F32 = 71
 
+// Above `open_air_y` there's only air, at every station. A chisel whose head is no lower than
+// `raised_y` hangs wholly in it.
+pub const open_air_y: F32 = 58
+pub const raised_y: F32 = 29
+
+claim open_air_y < fill_y
+  and open_air_y < flame_y - flame_reach
+  and open_air_y < wheel_y - wheel_radius
+
+claim raised_y + chisel_size.y < open_air_y
+
 // `lowest` is how far down the chisel's head can go at the station.
 pub table Station | label: Str | x: F32 | lowest: F32 {
   charcoal        | "Charcoal" | 18     | 64
@@ -29,6 +40,8 @@ pub table Station | label: Str | x: F32 | lowest: F32 {
   wheel           | "Wheel"    | 159    | 64
   anvil           | "Anvil"    | 188    | block_y - chisel_size.y
 }
+
+pub spec fn Station.is_fire(self) -> Bool { self is :charcoal | :forge | :flame }
 
 pub fn nearest(x: F32) -> Station {
   var best = Station.charcoal
@@ -65,9 +78,9 @@ pub fn place_of(site: shape.Site, head: Vec2) -> Vec2 {
   head + vec2(F32(site.column - shape.columns / 2) + 0.5, F32(site.row) + 0.5) * cell_size
 }
 
-// A chisel that's held this high is above the flame, and above the top of every trough.
+// A raised chisel has no cell below the open air.
 pub proof fn hangs_above_everything(cell: shape.Cell, head: Vec2) {
-  claim head.y > 29 or not (place_of(shape.sites[cell], head).y > 58)
+  claim head.y > raised_y or not (place_of(shape.sites[cell], head).y > open_air_y)
 
-  prove 0 <= shape.sites[cell].row <= 63
+  prove 0 <= shape.sites[cell].row < shape.rows
 }

@@ -47,7 +47,9 @@ pub fn Tongs.destination(self) -> Station? {
   if @goal.y > clear_y { station.nearest(@goal.x) } else { none }
 }
 
-pub fn Tongs.has_arrived(self) -> Bool { (@goal - @at).length() < 0.3 }
+pub spec fn Tongs.is_heading_into_fire(self) -> Bool {
+  @destination() is some(stop) and stop.is_fire()
+}
 
 // Between two stations the chisel is kept at the height for carrying, so it may stop above its
 // goal.

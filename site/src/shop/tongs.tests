@@ -1,3 +1,6 @@
+// This asks more than `has_stopped`, since the tongs may stop above their goal.
+pub fn is_at_goal(tongs: Tongs) -> Bool { (tongs.goal - tongs.at).length() < 0.3 }
+
 // The tongs are sent somewhere, in the room or out of it, and then get this many steps.
 pub data Tug { x: i16, y: i8, steps: u8, is_drag: Bool }
 
@@ -23,7 +26,7 @@ test "the chisel gets from any station to any other within two seconds" {
   for stop in [Station.all[each(0..7)], Station.all[each(0..7)]] {
     tongs.reach_for(vec2(stop.x, stop.lowest))
     for _ in 0..120 { tongs.step(1.0 / 60.0) }
-    expect tongs.has_arrived() and tongs.station() == stop
+    expect is_at_goal(tongs) and tongs.station() == stop
   }
 }
 

@@ -188,7 +188,7 @@ fn advise(shop: Smithy) -> Advice {
 
   // No other chisel is to be lowered.
   claim if result is :lower_into(fire) {
-    fire is :charcoal | :forge | :flame and is_short_of_the_bottom(shop, fire)
+    fire.is_fire() and is_short_of_the_bottom(shop, fire)
   }
 
   // Short of the bottom of the charcoal or the forge, the core may never get red hot. The flame
