@@ -207,19 +207,25 @@ pub fn let_it_cool() {
   skip_the_wait()
 
   // Any blow that landed during the wait, or before it, was on a chisel that was still hot.
-  @shop.strike_now()
-  if @shop.was_just_struck() { look_through(:cut) }
+  if @shop.tongs.is_on_anvil() {
+    @shop.land_blow()
+    look_through(:cut)
+  }
+
   proof smithy.stops_out_of_the_fires(@shop)
 }
 
+// The chisel is hot, so there's at least one step to take.
 fn skip_the_wait() {
   proved require @teacher is none and @shop.tongs.hand is none
   claim @teacher is none and smithy.has_only_waited(old @shop, @shop) and @shop.has_cooled()
+  claim @shop.tongs.is_on_anvil() or @shop.marks is none
 
-  while not @shop.has_cooled() {
+  loop {
     invariant @teacher is none and smithy.has_only_waited(old @shop, @shop)
 
     pass_time()
+    if @shop.has_cooled() { return }
   }
 }
 

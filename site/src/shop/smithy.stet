@@ -130,12 +130,9 @@ pub proof fn stops_out_of_the_fires(shop: Smithy) {
 }
 
 // If the chisel is on the anvil, it's struck again.
-pub fn Smithy.choose(edit self, job: Job) { (@job, @marks, @steps_on_anvil) = (job, none, 0) }
-
-// If the chisel is on the anvil, the hammer lands at once, even if it has landed before.
-pub fn Smithy.strike_now(edit self) {
-  @steps_on_anvil = steps_to_strike - 1
-  @work_hammer()
+pub fn Smithy.choose(edit self, job: Job) {
+  @forget_the_blow()
+  @job = job
 }
 
 pub fn Smithy.place_of(self, cell: Cell) -> Vec2 { station.place_of(shape.sites[cell], @tongs.at) }
@@ -237,18 +234,23 @@ pub fn Smithy.step(edit self) {
   }
 
   if @tongs.is_down_at_wheel() { @last_at_wheel = @chisel.ticks }
-  @work_hammer()
+  if @tongs.is_on_anvil() { @swing_hammer() } else { @forget_the_blow() }
 }
 
-fn Smithy.work_hammer(edit self) {
-  if not @tongs.is_on_anvil() {
-    (@marks, @steps_on_anvil) = (none, 0)
-    return
-  }
+fn Smithy.swing_hammer(edit self) {
+  proved require @tongs.is_on_anvil()
 
   @steps_on_anvil += 1
-  if @was_just_struck() {
-    @marks = blow.strike(@chisel, @job)
-    @struck = proof_only(@chisel)
-  }
+  if @steps_on_anvil == steps_to_strike { @land_blow() }
 }
+
+// The hammer lands at once, wherever it is in its swing, and even if it has landed before.
+pub fn Smithy.land_blow(edit self) {
+  proved require @tongs.is_on_anvil()
+
+  @marks = blow.strike(@chisel, @job)
+  @struck = proof_only(@chisel)
+  @steps_on_anvil = steps_to_strike
+}
+
+fn Smithy.forget_the_blow(edit self) { (@marks, @steps_on_anvil) = (none, 0) }

@@ -187,9 +187,7 @@ fn advise(shop: Smithy) -> Advice {
   claim if is_short_of_the_bottom(shop, :flame) { result is not (:warm_to_color | :warm_again) }
 
   // No other chisel is to be lowered.
-  claim if result is :lower_into(fire) {
-    fire.is_fire() and is_short_of_the_bottom(shop, fire)
-  }
+  claim if result is :lower_into(fire) { fire.is_fire() and is_short_of_the_bottom(shop, fire) }
 
   // Short of the bottom of the charcoal or the forge, the core may never get red hot. The flame
   // either stays low, or plays so near the edge that its color races.
