@@ -13,7 +13,7 @@ import ./teaching/smith { Smith }
 // Whatever a handler or a task does, the steel changes only by a step, or by being put aside for a
 // new bar.
 claim never uses Steel.tick except [Smithy.step]
-claim never uses Smithy.step except [session.work]
+claim never uses Smithy.step except [session.step_shop]
 claim never uses Smithy.take_new_bar except [session.take_new_bar, Smith.begin]
 claim never uses Smith.begin except [session.watch, Smith.step]
 
@@ -43,7 +43,7 @@ task play {
     unspent = min(unspent + F32((now - last_frame) / 1000.0), 0.26)
     last_frame = now
     while unspent >= step_seconds {
-      session.step()
+      session.animate()
       unspent -= step_seconds
     }
 

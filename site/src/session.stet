@@ -46,12 +46,11 @@ pub live time = F32(@steps % steps_per_lap) * step_seconds
 
 task begin_first_lesson { watch(:straw) }
 
-pub fn step() {
-  // Colors never run backward, unless the smith has gone on to another lesson with another bar.
-  claim smithy.keeps_colors(old @shop.chisel, @shop) or @teacher?.lesson != old @teacher?.lesson
-
-  // Nor does a crack ever go from the same bar.
-  claim steel.keeps_cracks(old @shop.chisel, @shop.chisel)
+// One step of all that's on the screen.
+pub fn animate() {
+  // Colors never run backward and cracks never go, unless the smith has gone on to another lesson
+  // with another bar.
+  claim smithy.keeps_cracks_and_colors(old @shop.chisel, @shop)
     or @teacher?.lesson != old @teacher?.lesson
   claim if old @is_paused { identical(@shop, old @shop) }
 
@@ -64,17 +63,11 @@ pub fn step() {
   @air.step(@shop)
 }
 
+// The part of a step that counts even if nobody sees it, as when a wait is skipped.
 fn pass_time() {
-  claim smithy.keeps_colors(old @shop.chisel, @shop) or @teacher?.lesson != old @teacher?.lesson
-  claim steel.keeps_cracks(old @shop.chisel, @shop.chisel)
-    or @teacher?.lesson != old @teacher?.lesson
-  claim if (old @shop).tongs.is_on_anvil() and not @shop.tongs.is_on_anvil() { @lens != :cut }
-  claim if old @teacher is none and old @shop.tongs.hand is none {
-    @teacher is none and smithy.has_only_waited(old @shop, @shop)
-  }
-
   was_on_anvil = @shop.tongs.is_on_anvil()
-  work()
+  go_on_with_lesson()
+  step_shop()
   look_on()
 
   // The chisel is shown cut open for as long as it stands on the anvil.
@@ -82,17 +75,8 @@ fn pass_time() {
   if @lens == :cut and was_on_anvil and not @shop.tongs.is_on_anvil() { look_through(:surface) }
 }
 
-fn work() {
-  claim smithy.keeps_colors(old @shop.chisel, @shop) or @teacher?.lesson != old @teacher?.lesson
-  claim steel.keeps_cracks(old @shop.chisel, @shop.chisel)
-    or @teacher?.lesson != old @teacher?.lesson
-  claim if old @teacher is none and old @shop.tongs.hand is none {
-    @teacher is none and smithy.has_only_waited(old @shop, @shop)
-  }
-
-  go_on_with_lesson()
-  @shop.step()
-}
+// app.stet claims that nothing else steps the steel.
+fn step_shop() { @shop.step() }
 
 // The smith changes the lens only between stages, so a watcher can choose another meanwhile.
 fn go_on_with_lesson() {
@@ -170,9 +154,8 @@ pub fn let_it_cool() {
 
   // It does nothing to a chisel that's cool already, and leaves no other in a fire.
   spec was_cool = (old @shop).chisel.is_cool()
-  claim if was_cool { identical(@shop, old @shop) }
   claim if was_cool {
-    identical(@teacher, old @teacher) and @is_paused == old @is_paused
+    identical((@shop, @teacher, @is_paused), old (@shop, @teacher, @is_paused))
   }
 
   claim was_cool or (@teacher is none and @shop.is_out_of_the_fires() and @shop.tongs.has_stopped())
@@ -186,12 +169,7 @@ pub fn let_it_cool() {
   }
 
   // It's still the same work: the job and the cracks stay, and only the wheel takes colors off.
-  claim @shop.job == old @shop.job and steel.keeps_cracks(old @shop.chisel, @shop.chisel)
-  claim (@shop.last_at_wheel is some(tick) and tick > old @shop.chisel.ticks)
-    or every cell in 0..shape.cell_count {
-      @shop.chisel.films[cell] >= (old @shop).chisel.films[cell]
-        and Int(@shop.chisel.color(cell)) >= Int((old @shop).chisel.color(cell))
-    }
+  claim smithy.is_same_work(old @shop, @shop)
 
   // On the anvil it has the marks of a blow on the cooled chisel, and anywhere else it has none.
   claim was_cool
@@ -235,9 +213,7 @@ pub fn grab(pointer: Int, at: Vec2) {
 
   // A press during another pointer's drag does nothing. Any other press has the tongs.
   claim if old @shop.tongs.hand is some(hand) and hand.pointer != pointer {
-    identical(@shop, old @shop)
-      and identical(@teacher, old @teacher)
-      and @is_paused == old @is_paused
+    identical((@shop, @teacher, @is_paused), old (@shop, @teacher, @is_paused))
   } else {
     @shop.tongs.hand?.pointer == pointer and @teacher is none
   }
@@ -253,9 +229,7 @@ pub fn drag_to(pointer: Int, at: Vec2) {
   // A pointer that has no drag, or whose drag has ended, moves nothing, and ends neither a lesson
   // nor a pause.
   claim if old @shop.tongs.hand?.pointer != pointer {
-    identical(@shop, old @shop)
-      and identical(@teacher, old @teacher)
-      and @is_paused == old @is_paused
+    identical((@shop, @teacher, @is_paused), old (@shop, @teacher, @is_paused))
   } else {
     @shop.tongs.hand?.pointer == pointer
   }

@@ -63,6 +63,11 @@ pub spec fn keeps_cracks(before: Steel, after: Steel) -> Bool {
   }
 }
 
+// Whether the cell's film is as thick as it was, and its color as late.
+pub spec fn keeps_color(before: Steel, after: Steel, cell: Cell) -> Bool {
+  after.films[cell] >= before.films[cell] and Int(after.color(cell)) >= Int(before.color(cell))
+}
+
 spec fn reading(heat: Stock, carbon: Stock, cell: Cell) -> Reading {
   Reading { degrees: heat.amounts[cell] / per_degree, carbon: carbon.amounts[cell] }
 }

@@ -49,31 +49,31 @@ pub spec fn is_same_bar(earlier: Steel, later: Steel) -> Bool {
   }
 }
 
-// Whether each cell's film is as thick as it was, and its color as late, unless it's now on the
-// wheel.
-pub spec fn keeps_colors(before: Steel, after: Smithy) -> Bool {
-  every cell in 0..shape.cell_count {
-    after.polishes(cell)
-      or (after.chisel.films[cell] >= before.films[cell]
-        and Int(after.chisel.color(cell)) >= Int(before.color(cell)))
+// Whether a step has left the bar its cracks, and its colors wherever it isn't now on the wheel.
+pub spec fn keeps_cracks_and_colors(before: Steel, after: Smithy) -> Bool {
+  steel.keeps_cracks(before, after.chisel) and every cell in 0..shape.cell_count {
+    after.polishes(cell) or steel.keeps_color(before, after.chisel, cell)
   }
 }
 
-// Whether the chisel has only been left alone: the tongs keep their goal, and the bar keeps its job
-// and its cracks. It keeps its colors too, unless it has been down at the wheel since.
-pub spec fn has_only_waited(before: Smithy, after: Smithy) -> Bool {
+// Whether the bar has its job and its cracks, however many steps later. It has its colors too,
+// unless it has been down at the wheel since.
+pub spec fn is_same_work(before: Smithy, after: Smithy) -> Bool {
   (then, now) = (before.chisel, after.chisel)
   was_at_wheel = after.last_at_wheel is some(tick) and tick > then.ticks
-  has_its_colors = every cell in 0..shape.cell_count {
-    now.films[cell] >= then.films[cell] and Int(now.color(cell)) >= Int(then.color(cell))
-  }
+  has_its_colors = every cell in 0..shape.cell_count { steel.keeps_color(then, now, cell) }
 
-  after.tongs.hand is none
-    and identical(after.tongs.goal, before.tongs.goal)
-    and after.job == before.job
+  after.job == before.job
     and now.ticks >= then.ticks
     and steel.keeps_cracks(then, now)
     and (was_at_wheel or (after.last_at_wheel == before.last_at_wheel and has_its_colors))
+}
+
+// Whether the chisel has only been left alone, with the tongs keeping their goal.
+pub spec fn has_only_waited(before: Smithy, after: Smithy) -> Bool {
+  after.tongs.hand is none
+    and identical(after.tongs.goal, before.tongs.goal)
+    and is_same_work(before, after)
 }
 
 // Whether no cell is in a fire, even one that's burning low, and the tongs aren't heading into one.
@@ -196,11 +196,10 @@ pub fn Smithy.boil(self) -> F32 {
 }
 
 pub fn Smithy.step(edit self) {
-  claim keeps_colors(old @chisel, self)
+  claim keeps_cracks_and_colors(old @chisel, self)
   claim if old @tongs.hand is none { has_only_waited(old self, self) }
 
-  // No step mends a crack, and none cracks a cell that isn't under the water.
-  claim steel.keeps_cracks(old @chisel, @chisel)
+  // No step cracks a cell that isn't under the water.
   claim every cell in 0..shape.cell_count {
     if @chisel.is_cracked(cell) and not (old @chisel).is_cracked(cell) { @is_under_water(cell) }
   }
