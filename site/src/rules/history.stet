@@ -32,7 +32,8 @@ spec fn was_quenched(history: [Reading], heated: Int, cooled: Int) -> Bool {
     and history[cooled].carbon >= least_carbon
 }
 
-// A cell is hard only if it got hot enough, cooled fast enough and had enough carbon.
+// This is the brief's rule: a cell is hard only if it got hot enough, cooled fast enough and had
+// enough carbon. `hard_if_quenched`, below, is its converse.
 pub proof fn hard_only_if_quenched(history: [Reading]) {
   claim if grain_after(history) is :hard(_) {
     any cooled in 0..history.size {
@@ -40,10 +41,7 @@ pub proof fn hard_only_if_quenched(history: [Reading]) {
     }
   }
 
-  if history.size > 0 {
-    hard_only_if_quenched(history[..history.size - 1])
-    counts_slow_ticks(history[..history.size - 1])
-  }
+  remembers_its_quench(history)
 }
 
 // Whether a hard cell's memories are those of a quench that began at `heated` and set it at
