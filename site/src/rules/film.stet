@@ -25,7 +25,7 @@ pub fn after(film: Film, heat: Amount, medium: Medium) -> Film {
   match medium {
     :wheel => 0
     :oil | :water => film
-    else => film + max(heat - film, 0) / growth_ticks
+    else => if heat > film { film + (heat - film) / growth_ticks } else { film }
   }
 }
 

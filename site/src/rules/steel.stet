@@ -5,12 +5,13 @@ import ./history { Reading, grain_after }
 import ./medium { Medium }
 import ./overheating
 import ./shape { Cell, cell_count }
-import ./stock { Stock, per_degree }
+import ./stock { Amount, Stock, per_degree }
 
 // A new bar is mild steel, with too little carbon to harden.
 pub const mild_carbon = 1800
 
 const conduction_rate = 1700
+const red_heat = critical * per_degree
 
 // Carbon is far slower than heat, so it moves only on some ticks, and only through red-hot steel.
 const ticks_per_seep = 12
@@ -165,37 +166,15 @@ pub fn Steel.tick(edit self, around: Surroundings) {
   conduct(edit @heat, around)
   if @ticks % ticks_per_seep == 0 { seep(edit @carbon, @grains, around) }
   @ticks += 1
-  for cell in 0..cell_count {
-    @films[cell] = film.after(@films[cell], @heat.amounts[cell], around[cell])
-  }
+  grow_films(edit @films, @heat.amounts, around)
 
-  for cell in 0..cell_count {
-    invariant every done in 0..cell {
-      agrees(@grains[done], @heat.amounts[done] / per_degree, @carbon.amounts[done])
-    }
-
-    heat = @heat.amounts[cell]
-
-    // Only red heat changes a soft grain, and most of a long wait in the air is spent like this.
-    if heat / per_degree < critical and @grains[cell] is :soft(_) { continue }
-    was_hard = @grains[cell] is :hard(_)
-    @ticks_too_hot[cell] = overheating.after(@ticks_too_hot[cell], @grains[cell], heat / per_degree)
-    @grains[cell] = @grains[cell].after(heat / per_degree, @carbon.amounts[cell])
-    sets_in_water = around[cell] == :water and not was_hard and @grains[cell] is :hard(_)
-    if sets_in_water and @cracks[cell] is none and shape.skin.has(cell) {
-      @cracks[cell] = crack_on_setting(@ticks_too_hot[cell], @carbon.amounts[shape.core])
-    }
-  }
-
+  // Overheating and cracking both go by the grains as the tick found them, so those change last.
+  count_overheating(edit @ticks_too_hot, @grains, @heat.amounts)
+  crack_skin(edit @cracks, @grains, @heat, @carbon, @ticks_too_hot, around)
+  change_grains(edit @grains, @heat.amounts, @carbon.amounts)
   @histories = proof_only(
     range_list(0, cell_count).map(cell => @histories[cell] + [reading(@heat, @carbon, cell)])
   )
-}
-
-// What water does to a cell of the skin as it sets hard.
-fn crack_on_setting(ticks_too_hot: Int, core_carbon: Int) -> Crack? {
-  if ticks_too_hot >= overheating.overheated_ticks { return :overheated }
-  if core_carbon >= rich_core { :no_lean_core } else { none }
 }
 
 // The rule of cracking, for the tick that made `after` of `before`.
@@ -260,6 +239,70 @@ fn seep(edit carbon: Stock, grains: [Grain], around: Surroundings) {
 
   for link in shape.links {
     if grains[link.first] is :hot and grains[link.second] is :hot { carbon.share(link, seep_rate) }
+  }
+}
+
+fn grow_films(edit films: [Film], heats: [Amount], around: Surroundings) {
+  for cell, heat in heats { films[cell] = film.after(films[cell], heat, around[cell]) }
+}
+
+fn count_overheating(edit ticks_too_hot: [Int], grains: [Grain], heats: [Amount]) {
+  for cell, heat in heats {
+    if heat >= red_heat {
+      ticks_too_hot[cell] = overheating.after(ticks_too_hot[cell], grains[cell], heat / per_degree)
+    }
+  }
+}
+
+fn crack_skin(
+  edit cracks: [Crack?],
+  grains: [Grain],
+  heat: Stock,
+  carbon: Stock,
+  ticks_too_hot: [Int],
+  around: Surroundings,
+) {
+  proved require cracks.size == cell_count
+    and grains.size == cell_count
+    and ticks_too_hot.size == cell_count
+
+  for at, cell in shape.skin {
+    invariant every other in 0..cell_count {
+      if old cracks[other] is none and around[other] == :water and shape.skin[..at].has(other) {
+        cracks[other] == crack_in_water(other, grains[other], heat, carbon, ticks_too_hot[other])
+      } else {
+        cracks[other] == old cracks[other]
+      }
+    }
+
+    if around[cell] == :water and cracks[cell] is none {
+      cracks[cell] = crack_in_water(cell, grains[cell], heat, carbon, ticks_too_hot[cell])
+    }
+  }
+}
+
+// What water does to a cell of the skin in one tick. It can crack only as it sets hard.
+fn crack_in_water(
+  cell: Cell,
+  before: Grain,
+  heat: Stock,
+  carbon: Stock,
+  ticks_too_hot: Int,
+) -> Crack? {
+  if before is :hard(_) { return none }
+  if before.after(heat.amounts[cell] / per_degree, carbon.amounts[cell]) is not :hard(_) {
+    return none
+  }
+
+  if ticks_too_hot >= overheating.overheated_ticks { return :overheated }
+  if carbon.amounts[shape.core] >= rich_core { :no_lean_core } else { none }
+}
+
+fn change_grains(edit grains: [Grain], heats: [Amount], carbons: [Amount]) {
+  for cell, heat in heats {
+    // Only red heat changes a soft grain, and most of a long wait in the air is spent like this.
+    if heat < red_heat and grains[cell] is :soft(_) { continue }
+    grains[cell] = grains[cell].after(heat / per_degree, carbons[cell])
   }
 }
 
